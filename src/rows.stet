@@ -11,12 +11,30 @@ Row is Bytes { is_saved = true }
 // project's own row counts as a design in `design_bounds`.
 pub data Encoded { bytes: List<u8>, design_bounds: List<Size>, row_bounds: List<Size> }
 
+spec fn rises_to(bounds: [Size], end: Int) -> Bool {
+  bounds.size > 0
+    and bounds[0] == 0
+    and bounds[bounds.size - 1] == end
+    and every i in 0..bounds.size {
+      every j in i..bounds.size { bounds[i] <= bounds[j] }
+    }
+}
+
+// The bounds are in order, and each design is made of whole rows.
+pub spec fn Encoded.has_nested_bounds(self) -> Bool {
+  rises_to(@design_bounds, @bytes.size)
+    and rises_to(@row_bounds, @bytes.size)
+    and every bound in @design_bounds { @row_bounds.has(bound) }
+}
+
 fn Encoded.add(edit self, row: Row) {
   bytes.encode_to(row, edit @bytes)
   @row_bounds.push(@bytes.size)
 }
 
 pub fn encode(project: Project) -> Encoded {
+  claim result.has_nested_bounds()
+
   var encoded = Encoded { bytes: [], design_bounds: [0], row_bounds: [0] }
   encoded.add(:project(project.header))
   encoded.design_bounds.push(encoded.bytes.size)
