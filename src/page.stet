@@ -1,0 +1,128 @@
+// What a page of rows holds, and which project leaves when it's full.
+import cursor
+
+// Projects and pages are numbered from 1.
+pub type ProjectId = u32 where it >= 1
+pub type PageNumber = u32 where it >= 1
+
+// The bytes that a page has for its segments.
+pub type Space = Int where segment_header_size < it <= 65_535
+
+pub const segment_header_size = 14
+
+// The rows that one project has on one page. A divided project's segments are numbered by `part`,
+// from 0, and each names the page of the next.
+pub data Segment { project: ProjectId, part: u32 = 0, next: PageNumber? = none, rows: List<u8> }
+
+pub fn Segment.size(self) -> Int { segment_header_size + @rows.size }
+
+// Whether this is all of its project.
+pub fn Segment.is_whole(self) -> Bool { @part == 0 and @next is none }
+
+pub type Page { pub readonly segments: List<Segment> = [] }
+  // No project is on a page twice.
+  claim every i in 0..@segments.size {
+    every j in 0..i { @segments[i].project != @segments[j].project }
+  }
+
+pub fn Page.new() -> Page { Page {} }
+
+pub fn Page.of(take segment: Segment) -> Page { Page { segments: [segment] } }
+
+pub fn Page.used(self) -> Int { @segments.sum(segment => segment.size()) }
+
+// The bytes that another project could take. A divided project doesn't share its pages.
+pub fn Page.room(self, space: Space) -> Int {
+  if @segments.all(segment => segment.is_whole()) { space - @used() } else { 0 }
+}
+
+pub fn Page.segment(self, project: ProjectId) -> read Segment? {
+  @segments.first_where(segment => segment.project == project)
+}
+
+pub fn Page.remove(edit self, project: ProjectId) {
+  claim @segments == (old @segments).filter(segment => segment.project != project)
+
+  @segments.retain(segment => segment.project != project)
+}
+
+// The room that a move tries to leave on both pages, so that the next cabinet doesn't cause
+// another.
+pub fn headroom(space: Space) -> Int { space / 8 }
+
+// Chooses who leaves a page that's `excess` bytes too full: the smallest project whose leaving also
+// gives the others their headroom, or else the largest.
+fn choose_leaver(segments: [Segment], excess: Int, space: Space) -> Int {
+  require segments.size > 0
+  claim 0 <= result < segments.size
+
+  // If any project's leaving would be enough, this one's is.
+  claim every other in segments {
+    if other.size() >= excess { segments[result].size() >= excess }
+  }
+
+  wanted = excess + headroom(space)
+  segments.find_min_by(segment => {
+    size = segment.size()
+    if size >= wanted { (0, size) } else { (1, -size) }
+  }) else panic("the page has segments")
+}
+
+// Puts a segment on the page, in place of its project's old one. If the page then overflows, one
+// project is taken off and returned, which may be this one.
+pub fn Page.put(edit self, take segment: Segment, space: Space) -> Segment? {
+  require @used() <= space, segment.size() <= space
+  spec wanted =
+    (old @segments).filter(other => other.project != old segment.project) + [old segment]
+
+  // One move is always enough, and nobody moves while there's room.
+  claim @used() <= space
+  claim (result is none) == (wanted.sum(other => other.size()) <= space)
+
+  // Every project either stays or leaves, with all its rows.
+  claim is_permutation(
+    wanted,
+    if result is some(leaver) { @segments + [leaver] } else { @segments },
+  )
+
+  @remove(segment.project)
+  @segments.push(segment)
+  excess = @used() - space
+  if excess <= 0 { return none }
+  @segments.remove(choose_leaver(@segments, excess, space))
+}
+
+pub fn Page.encode(self) -> List<u8> {
+  require @used() <= 65_535
+
+  var body = List<u8>()
+  for segment in @segments {
+    body.put_le32(segment.project)
+    body.put_le32(segment.part)
+    body.put_le32(segment.next else 0)
+    body.put_le16(u16(segment.rows.size))
+    body.extend(segment.rows)
+  }
+
+  body
+}
+
+// Returns none if these aren't the bytes of a page.
+pub fn decode(body: [u8]) -> Page? {
+  var page = Page {}, input = cursor.new(body)
+  while not input.is_at_end() {
+    segment = try (read_segment(edit input) catch _ { return none })
+    if page.segment(segment.project) is not none { return none }
+    page.segments.push(segment)
+  }
+
+  page
+}
+
+fn read_segment(edit input: cursor.Cursor) -> Segment? {
+  project = try ProjectId.of(input.le32())
+  part = input.le32()
+  next = PageNumber.of(input.le32())
+  size = input.le16()
+  Segment { project, part, next, rows: copy input.bytes(size) }
+}
