@@ -1,0 +1,62 @@
+const header = Header { page_size: 512, salt: 7, page_counts: [3, 1, 1] }
+
+fn image(number: PageNumber, body: Str) -> Image {
+  Image { address: Address { file: :rows, number }, body: copy body.bytes }
+}
+
+fn commits() -> List<List<Image>> { [[image(1, "a"), image(2, "b")], [image(1, "c")]] }
+
+// A log of those commits, with where each one's record and seal end.
+data Sample { log: List<u8>, record_ends: List<Int> = [], seal_ends: List<Int> = [] }
+
+fn sample() -> Sample {
+  var made = Sample { log: begin(header) }
+  for images in commits() {
+    made.log.append(record(7, made.log.size, images))
+    made.record_ends.push(made.log.size)
+    made.log.append(seal(7, made.log.size))
+    made.seal_ends.push(made.log.size)
+  }
+
+  made
+}
+
+test "a log that's cut anywhere gives its whole commits and no part of another" {
+  Sample { log, record_ends, seal_ends } = sample()
+  empty_size = begin(header).size
+  for size in empty_size..=log.size {
+    whole = commits()[..record_ends.count(end => end <= size)].flat_map(images => images)
+    contents = parse(log[..size])
+    expect contents.header == header and contents.images == whole
+    expect contents.is_clean == (size == empty_size or seal_ends.has(size))
+
+    // A power cut can also leave zeros in place of the rest.
+    padded = parse(log[..size] + List.filled(64, u8(0)))
+    expect padded.images == whole and not padded.is_clean
+  }
+}
+
+test "a changed byte is reported, and never drops a commit" {
+  Sample { log, record_ends, .. } = sample()
+  for at in 0..log.size {
+    var changed = copy log
+    changed[at] ^= 0x10
+    if at < record_ends[1] {
+      expect parse(changed) fails Damaged { .. }
+    } else {
+      // Only the last seal is hurt, as it could be by a crash.
+      expect parse(changed).images == parse(log).images
+    }
+  }
+}
+
+test "an older log's records aren't taken for this one's" {
+  newer = begin(Header { ..header, salt: 8 })
+  expect parse(newer + sample().log[newer.size..]).images.is_empty()
+}
+
+test "any bytes after the last seal are a torn write" (tail: List<u8>) {
+  log = sample().log
+  contents = parse(log + tail)
+  expect contents.end == log.size and contents.is_clean == tail.is_empty()
+}
