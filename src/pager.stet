@@ -1,0 +1,208 @@
+// Reads pages, and changes them all or nothing. This is the only module that touches the files.
+//
+// A commit appends the new pages to the redo log and syncs it, and a read prefers the log's copy of
+// a page. The page files only change at a checkpoint, which can be repeated until it has finished.
+import crc
+import io
+import ./page { PageNumber, Space }
+import ./redo { Address, Image, PageFile, PageSize }
+
+// A page starts with its checksum and the size of its body, and is padded with zeros.
+const page_header_size = 6
+
+// Every command reads the whole log, so it's emptied once it's longer than this many pages.
+const max_log_pages = 64
+
+pub type Fault = no_store | already_exists | out_of_numbers | damaged(Text)
+
+pub fn Fault.message(self) -> Text {
+  match self {
+    :no_store => "there's no store in that folder (init makes one)"
+    :already_exists => "there's already a store in that folder"
+    :out_of_numbers => "the store has used all of its project or page numbers"
+    :damaged(what) => "the store is damaged: {what}"
+  }
+}
+
+pub type Access = reading | writing
+
+// One turn at a store. Readers share their turns, and a writer has its own.
+pub program_only type Pager {
+  folder: Path,
+  _lock: io.Lock,
+  // One for each PageFile.
+  files: List<io.File>,
+  header: redo.Header,
+  log_size: Size,
+  // The pages that are newer in the log than in their files.
+  logged: Map<Address, List<u8>> = Map(),
+  // The pages that this turn has changed and not yet committed.
+  staged: Map<Address, List<u8>> = Map(),
+  page_counts: [u32; 3],
+  // The pages that this turn has read, in order.
+  pub readonly reads: Set<Address> = Set(),
+}
+
+fn log_path(folder: Path) -> Path { "{folder}/log" }
+fn file_path(folder: Path, file: PageFile) -> Path { "{folder}/{file.name}" }
+fn new_salt() -> u64 { Random.bytes(8).load_le64(0) }
+
+pub fn create(folder: Path, page_size: PageSize) {
+  io.make_folders(folder)
+  _lock = io.lock("{folder}/")
+  if io.exists(log_path(folder)) { fail Fault.already_exists }
+  for file in PageFile.all {
+    // A killed init leaves empty files. One with pages in it is a store that has lost its log.
+    if io.open_to_write(file_path(folder, file)).size() > 0 { fail Fault.already_exists }
+  }
+
+  // The log comes last, since it's what makes the folder a store.
+  io.save(log_path(folder), redo.begin(redo.Header { page_size, salt: new_salt() }))
+}
+
+pub fn open(folder: Path, access: Access) -> Pager {
+  lock = io.lock("{folder}/", shared: access is :reading) catch io.Error { reason: :missing, .. } {
+    fail Fault.no_store
+  }
+
+  log = io.read(log_path(folder)) catch io.Error { reason: :missing, .. } { fail Fault.no_store }
+  redo.Contents { header, images, end, is_clean } = redo.parse(log) catch e {
+    fail Fault.damaged("the log can't be read from byte {e.at}")
+  }
+
+  var files = List<io.File>()
+  for file in PageFile.all {
+    path = file_path(folder, file)
+    files.push(
+      if access is :reading { io.open(path) } else { io.open_to_write(path, create: false) }
+    )
+  }
+
+  var pager = Pager {
+    folder,
+    _lock: lock,
+    files,
+    header,
+    log_size: end,
+    page_counts: header.page_counts,
+  }
+
+  for image in take images {
+    pager.count_page(image.address)
+    pager.logged[image.address] = image.body
+  }
+
+  if access is :writing and not is_clean {
+    // If the last writer's sync failed, its record reads back but may never reach the disk, however
+    // often it's synced. So it's saved afresh before anything is built on it.
+    io.save(log_path(folder), log[..end])
+    pager.checkpoint()
+  }
+
+  pager
+}
+
+pub fn Pager.page_size(self) -> PageSize { @header.page_size }
+
+// The most bytes that a page's body can have.
+pub fn Pager.space(self) -> Space { @header.page_size - page_header_size }
+
+pub fn Pager.page_count(self, file: PageFile) -> u32 { @page_counts[Int(file)] }
+
+pub fn Pager.is_in_log(self, address: Address) -> Bool { @logged.has(address) }
+
+fn Pager.count_page(edit self, address: Address) {
+  edit count = @page_counts[Int(address.file)]
+  count = max(count, address.number)
+}
+
+fn Pager.offset(self, address: Address) -> Int { (Int(address.number) - 1) * @header.page_size }
+
+// This covers the address too, so that a good page in the wrong place is noticed.
+fn checksum(address: Address, rest_of_page: [u8]) -> u32 {
+  crc.crc32c(crc.crc32c(0, concat([address.file.name, address.number.le_bytes()])), rest_of_page)
+}
+
+fn to_disk(address: Address, body: [u8], page_size: PageSize) -> List<u8> {
+  var stored = concat([u32(0).le_bytes(), u16(body.size).le_bytes(), body])
+  stored.grow_to(page_size, 0)
+  stored.store_le32(0, checksum(address, stored[4..]))
+  stored
+}
+
+fn from_disk(address: Address, stored: [u8]) -> [u8]? {
+  if try stored.le32(0) != checksum(address, stored[4..]) { return none }
+  stored.slice(page_header_size, page_header_size + Int(try stored.le16(4)))
+}
+
+pub fn damaged_page(address: Address, problem: Str) -> Fault {
+  :damaged("page {address.number} of {address.file.name} {problem}")
+}
+
+// Returns the page's latest body.
+pub fn Pager.read(edit self, address: Address) -> List<u8> {
+  _ = @reads.add(address)
+  if @staged.get(address) is some(body) { return body }
+  if @logged.get(address) is some(body) { return body }
+
+  stored = @files[Int(address.file)].read_exact(@offset(address), @header.page_size)
+    else fail damaged_page(address, "is missing")
+  copy (from_disk(address, stored) else fail damaged_page(address, "has a wrong checksum"))
+}
+
+// Changes a page, or adds the one after the last. Nothing is saved until `commit`.
+pub fn Pager.write(edit self, address: Address, take body: List<u8>) {
+  require body.size <= @space(), address.number - 1 <= @page_count(address.file)
+
+  @count_page(address)
+  @staged[address] = body
+}
+
+// Ends a writer's turn, and makes its changes durable. If this fails, all or none of them are made.
+// If it returns an error, they're safe in the log, and only the tidying after that failed.
+pub fn Pager.commit(take self) -> io.Error? {
+  // Opening the log syncs its name, in case the checkpoint that made it was killed before that.
+  log = io.open_to_write(log_path(@folder), create: true)
+  if @staged.is_empty() { return none }
+
+  record =
+    redo.record(@header.salt, @log_size, @staged.map((address, body) => Image { address, body }))
+  log.write_at(@log_size, record)
+  log.sync()
+
+  @log_size += record.size
+  for address, body in replace(edit @staged, Map()) { @logged[address] = body }
+  {
+    log.write_at(@log_size, redo.seal(@header.salt, @log_size))
+    if @log_size > max_log_pages * @header.page_size { @checkpoint() }
+  } catch e {
+    return e
+  }
+
+  none
+}
+
+// Copies the log's pages to their files, and then begins an empty log.
+pub fn Pager.checkpoint(edit self) {
+  require @staged.is_empty()
+
+  // Blocks that a failed checkpoint added may never reach the disk, even if they're written again.
+  // All of their pages are still in the log, so they're cut off first.
+  for at, file in @files {
+    settled_size = Int(@header.page_counts[at]) * @header.page_size
+    if file.size() > settled_size { file.resize(settled_size) }
+  }
+
+  for address in @logged.keys().sorted_by(address => (Int(address.file), address.number)) {
+    body = @logged.get(address) else panic("that's one of its keys")
+    @files[Int(address.file)].write_at(@offset(address), to_disk(address, body, @header.page_size))
+  }
+
+  for file in @files { file.sync() }
+
+  header = redo.Header { ..@header, salt: new_salt(), page_counts: @page_counts }
+  empty_log = redo.begin(header)
+  io.save(log_path(@folder), empty_log)
+  (@header, @log_size) = (header, empty_log.size)
+  @logged.clear()
+}

@@ -1,0 +1,106 @@
+import system { FakeDisk }
+
+with Fs, Disk, FileInfo, FileControl = FakeDisk.new()
+
+fn at(number: Int) -> Address { Address { file: :rows, number: PageNumber(number) } }
+
+// Sets pages 1 to `count` in one commit.
+fn fill(count: Int, body: Str) {
+  var pager = open("s", :writing)
+  for number in 1..=count { pager.write(at(number), body.bytes) }
+  if pager.commit() is some(e) { fail e }
+}
+
+fn checkpoint_now() {
+  var pager = open("s", :writing)
+  pager.checkpoint()
+}
+
+fn bodies() -> List<Text> {
+  var pager = open("s", :reading), found = List<Text>()
+  for number in 1..=pager.page_count(:rows) { found.push(pager.read(at(number)).utf8_lossy()) }
+  found
+}
+
+test "a commit is read from the log until a checkpoint" {
+  create("s", 512)
+  fill(2, "old")
+  expect bodies() == ["old", "old"] and io.read("s/rows").is_empty()
+  checkpoint_now()
+  fill(1, "new")
+  expect bodies() == ["new", "old"] and io.read("s/rows").size == 1024
+  pager = open("s", :reading)
+  expect pager.is_in_log(at(1)) and not pager.is_in_log(at(2))
+}
+
+test "a long log is emptied" {
+  create("s", 512)
+  fill(70, "x".repeat(506))
+  expect io.read("s/log").size < 100 and bodies() == List.filled(70, "x".repeat(506))
+}
+
+test "a store isn't made over another, even one that has lost its log" {
+  expect bodies() fails Fault.no_store
+  create("s", 512)
+  expect create("s", 512) fails Fault.already_exists
+  fill(1, "kept")
+  checkpoint_now()
+  io.remove("s/log")
+  expect create("s", 512) fails Fault.already_exists
+}
+
+test "a page that's changed, misplaced or cut off is reported" {
+  create("s", 512)
+  fill(2, "same")
+  checkpoint_now()
+  good = io.read("s/rows")
+  for index in 0..good.size {
+    var changed = copy good
+    changed[index] ^= 1
+    io.save("s/rows", changed)
+    expect bodies() fails Fault.damaged(_)
+  }
+
+  io.save("s/rows", each(good[512..] + good[..512], copy good[..1000]))
+  expect bodies() fails Fault.damaged(_)
+}
+
+test "a power cut during a commit or a checkpoint leaves all of the commit or none" {
+  create("s", 512)
+  fill(2, "old")
+  checkpoint_now()
+  fill(3, "old")
+
+  Disk.power_loss_after = each(0..25)
+  var is_acknowledged = false
+  {
+    fill(12, "new")
+    is_acknowledged = true
+    checkpoint_now()
+  } catch _ {}
+
+  Disk.restart(each(0..10))
+
+  found = bodies()
+  expect found == List.filled(12, "new") or (not is_acknowledged and found == ["old", "old", "old"])
+  fill(1, "next")
+  expect bodies() == ["next"] + found[1..]
+}
+
+test "work after a failed write or sync survives a power cut" {
+  create("s", 512)
+  fill(2, "old")
+  Disk.failing_changes = [each(0..40)]
+  {
+    fill(20, "x".repeat(500))
+    checkpoint_now()
+  } catch _ {}
+
+  Disk.failing_changes = []
+
+  fill(1, "next")
+  if each(true, false) { checkpoint_now() }
+  found = bodies()
+  Disk.restart(each(0..4))
+  expect bodies() == found
+}
