@@ -1,0 +1,49 @@
+// A list of numbers that's kept in a file of pages, and counted from 1. The directory is one, with
+// each project's first page, and the space map is another, with each page's room.
+import ./page { PageNumber }
+import ./pager { Pager }
+import ./redo { Address, PageFile }
+
+const entry_size = 4
+
+fn per_page(pages: Pager) -> Int { pages.space() / entry_size }
+
+// Returns the entry's page, and its offset there.
+fn locate(pages: Pager, file: PageFile, index: u32) -> (Address, Int) {
+  require index >= 1
+
+  number = PageNumber((Int(index) - 1) / per_page(pages) + 1)
+  (Address { file, number }, (Int(index) - 1) % per_page(pages) * entry_size)
+}
+
+// Every page but the last is full.
+pub fn size(edit pages: Pager, file: PageFile) -> Int {
+  number = PageNumber.of(pages.page_count(file)) else return 0
+  (Int(number) - 1) * per_page(pages) + pages.read(Address { file, number }).size / entry_size
+}
+
+// Reads at most one page. Returns none past the end of the list.
+pub fn get(edit pages: Pager, file: PageFile, index: u32) -> u32? {
+  (address, offset) = locate(pages, file, index)
+  if address.number > pages.page_count(file) { return none }
+  pages.read(address).le32(offset)
+}
+
+// Changes an entry, or adds the one after the last.
+pub fn set(edit pages: Pager, file: PageFile, index: u32, value: u32) {
+  (address, offset) = locate(pages, file, index)
+  var body = if address.number > pages.page_count(file) { List<u8>() } else { pages.read(address) }
+  if body.le32(offset) == value { return }
+  if offset == body.size { body.put_le32(value) } else { body.store_le32(offset, value) }
+  pages.write(address, body)
+}
+
+pub fn entries(edit pages: Pager, file: PageFile) -> List<u32> {
+  var found = List<u32>()
+  for number in 1..=pages.page_count(file) {
+    body = pages.read(Address { file, number })
+    for at in 0..body.size / entry_size { found.push(body.load_le32(at * entry_size)) }
+  }
+
+  found
+}

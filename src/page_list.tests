@@ -1,0 +1,23 @@
+import system { FakeDisk }
+
+with Fs, Disk, FileInfo, FileControl = FakeDisk.new()
+
+// A page of 512 bytes has 126 entries.
+test "a list reads back, on either side of a page's end" {
+  count = each(0, 1, 125, 126, 127, 300)
+  pager.create("s", 512)
+  var writer = pager.open("s", :writing)
+  for index in 1..=count { set(edit writer, :directory, u32(index), 0) }
+  for index in reverse 1..count + 1 { set(edit writer, :directory, u32(index), u32(index * 7)) }
+  expect writer.commit() is none
+
+  var reader = pager.open("s", :reading)
+  expect get(edit reader, :directory, u32(count + 1)) is none
+  expect reader.reads.size <= 1
+  for index in 1..=count {
+    expect get(edit reader, :directory, u32(index)) == u32(index * 7)
+  }
+
+  expect size(edit reader, :directory) == count and size(edit reader, :space) == 0
+  expect entries(edit reader, :directory) == List.filled_by(count, at => u32(at * 7 + 7))
+}
