@@ -1,0 +1,188 @@
+// Keeps each project's rows together, and relocates projects as they grow and shrink.
+//
+// The directory has each project's first page, or 0 once it's removed. The space map has each
+// page's room. Both change in the same commit as the rows do.
+import io
+import ./division
+import ./first_fit { FirstFit }
+import ./page { Page, PageNumber, ProjectId, Segment }
+import ./page_list
+import ./pager { Fault, Pager }
+import ./project { Project }
+import ./redo { Address }
+import ./rows
+
+pub program_only type Store {
+  pub readonly pages: Pager,
+  // The space map, once something has needed to search it.
+  rooms: FirstFit? = none,
+}
+
+// A project that's no longer on just the pages that it was.
+pub data Move { project: ProjectId, from: List<PageNumber>, to: List<PageNumber> }
+
+pub data Placed { page: PageNumber, segment: Segment }
+
+pub fn open(folder: Path, access: pager.Access) -> Store {
+  Store { pages: pager.open(folder, access) }
+}
+
+// Works as `Pager.commit` does.
+pub fn Store.commit(take self) -> io.Error? { (take @pages).commit() }
+
+// The most bytes of rows that a project can have on one page.
+pub fn Store.capacity(self) -> Size { @pages.space() - page.segment_header_size }
+
+// The number of the newest project, which may have been removed, or 0.
+pub fn Store.last_project(edit self) -> u32 { u32(page_list.size(edit @pages, :directory)) }
+
+fn rows_page(number: PageNumber) -> Address { Address { file: :rows, number } }
+
+pub fn Store.read_page(edit self, number: PageNumber) -> Page {
+  page.decode(@pages.read(rows_page(number)))
+    else fail pager.damaged_page(rows_page(number), "can't be decoded")
+}
+
+fn Store.write_page(edit self, number: PageNumber, contents: Page) {
+  body = contents.encode()
+
+  // An edit to a divided project often leaves most of its pages alone, and those aren't logged.
+  if number <= @pages.page_count(:rows) and @pages.read(rows_page(number)) == body { return }
+  @pages.write(rows_page(number), body)
+  @set_room(number, u32(contents.room(@pages.space())))
+}
+
+fn Store.set_room(edit self, number: PageNumber, room: u32) {
+  page_list.set(edit @pages, :space, number, room)
+  if edit @rooms is some(rooms) { rooms.set(number - 1, room) }
+}
+
+// Returns the first page that has this much room, and adds an empty one if none does.
+fn Store.find_room(edit self, needed: Int) -> PageNumber {
+  if @rooms is none { @rooms = FirstFit(page_list.entries(edit @pages, :space)) }
+  if @rooms is some(rooms) and rooms.find(needed) is some(index) { return PageNumber(index + 1) }
+
+  number = PageNumber.of(Int(@pages.page_count(:rows)) + 1) else fail Fault.out_of_numbers
+  @write_page(number, Page())
+  number
+}
+
+// Returns the project's segments in order, or none of them if there's no such project.
+pub fn Store.segments(edit self, id: ProjectId) -> List<Placed> {
+  first = page_list.get(edit @pages, :directory, id) else return []
+  var found = List<Placed>(), next = PageNumber.of(first)
+  while next is some(number) {
+    contents = @read_page(number)
+    if contents.segment(id) is some(segment) and segment.part == found.size {
+      next = segment.next
+      found.push(Placed { page: number, segment })
+    } else {
+      fail pager.damaged_page(rows_page(number), "lacks its part of project {id}")
+    }
+  }
+
+  found
+}
+
+pub fn Store.fetch(edit self, id: ProjectId) -> Project? {
+  segments = @segments(id)
+  if segments.is_empty() { return none }
+
+  var stored = List<u8>()
+  for placed in segments { stored.extend(placed.segment.rows) }
+  rows.decode(stored) else fail Fault.damaged("the rows of project {id} can't be decoded")
+}
+
+fn Store.vacate(edit self, id: ProjectId, numbers: [PageNumber]) {
+  for number in numbers {
+    var contents = @read_page(number)
+    contents.remove(id)
+    @write_page(number, contents)
+  }
+}
+
+// Puts a whole project that has no page on one where it has room to grow.
+fn Store.lodge(edit self, take segment: Segment) -> PageNumber {
+  space = @pages.space()
+  number = @find_room(min(segment.size() + page.headroom(space), space))
+  var contents = @read_page(number)
+  if contents.room(space) < segment.size() {
+    fail pager.damaged_page(rows_page(number), "has less room than the space map says")
+  }
+
+  page_list.set(edit @pages, :directory, segment.project, number)
+  if contents.put(segment, space) is not none { panic("the page had room") }
+  @write_page(number, contents)
+  number
+}
+
+// Saves a project that fits on one page. It stays on its first page, unless it's chosen to leave.
+fn Store.save_whole(edit self, take segment: Segment, from: [PageNumber]) -> List<Move> {
+  id = segment.project
+  home = from.first() else {
+    _ = @lodge(segment)
+    return []
+  }
+
+  @vacate(id, from[1..])
+  var contents = @read_page(home)
+  leaver = contents.put(segment, @pages.space())
+  @write_page(home, contents)
+  if take leaver is some(moved) {
+    return [Move { project: moved.project, from: [home], to: [@lodge(moved)] }]
+  }
+
+  if from.size > 1 { [Move { project: id, from, to: [home] }] } else { [] }
+}
+
+// Saves a project that needs several pages. It keeps those that it had to itself.
+fn Store.save_divided(
+  edit self,
+  id: ProjectId,
+  pieces: [List<u8>],
+  from: [PageNumber],
+) -> List<Move> {
+  is_sharing = from is [home] and @read_page(home).segments.size > 1
+  var to = copy from.first_items(if is_sharing { 0 } else { pieces.size })
+  @vacate(id, from[to.size..])
+  while to.size < pieces.size {
+    number = @find_room(@pages.space())
+    if not @read_page(number).segments.is_empty() {
+      fail pager.damaged_page(rows_page(number), "has less room than the space map says")
+    }
+
+    @set_room(number, 0)
+    to.push(number)
+  }
+
+  for part, piece in pieces {
+    @write_page(to[part], Page.of(Segment {
+      project: id,
+      part: u32(part),
+      next: to.get(part + 1),
+      rows: piece,
+    }))
+  }
+
+  page_list.set(edit @pages, :directory, id, to[0])
+  if from.is_empty() or from == to { [] } else { [Move { project: id, from, to }] }
+}
+
+// Replaces a project, or adds the one after the last. Returns the moves that this caused.
+pub fn Store.save(edit self, id: ProjectId, project: Project) -> List<Move> {
+  if not project.has_distinct_ids() { panic("an edit put a design or a cabinet in two places") }
+
+  from = @segments(id).map(placed => placed.page)
+  pieces = division.divide(rows.encode(project), @capacity())
+  if pieces is [whole] {
+    @save_whole(Segment { project: id, rows: whole }, from)
+  } else {
+    @save_divided(id, pieces, from)
+  }
+}
+
+// Removes a project's rows, if it has any. Its number isn't used again.
+pub fn Store.remove(edit self, id: ProjectId) {
+  @vacate(id, @segments(id).map(placed => placed.page))
+  page_list.set(edit @pages, :directory, id, 0)
+}

@@ -1,0 +1,99 @@
+import system { FakeDisk }
+import ./samples { kitchen }
+
+with Fs, Disk, FileInfo, FileControl = FakeDisk.new()
+
+fn new_store() -> Store {
+  pager.create("s", 512)
+  open("s", :writing)
+}
+
+fn Store.pages_of(edit self, id: ProjectId) -> List<Int> {
+  @segments(id).map(placed => Int(placed.page))
+}
+
+test "small projects share a page, until one has to leave" {
+  var store = new_store()
+  for id in 1..=3 { expect store.save(ProjectId(id), kitchen([id - 1])) == [] }
+  expect store.read_page(1).segments.size == 3
+
+  expect store.save(1, kitchen([12])) == [Move { project: 3, from: [1], to: [2] }]
+  expect store.fetch(3) == kitchen([2]) and store.fetch(1) == kitchen([12])
+}
+
+test "a project that outgrows a page gets its own, and gives them back as it shrinks" {
+  var store = new_store()
+  for id in 1..=2 { _ = store.save(ProjectId(id), kitchen([1])) }
+  expect store.save(1, kitchen([10, 10, 10])) == [Move { project: 1, from: [1], to: [2, 3, 4] }]
+  expect store.save(1, kitchen([10, 10])) == [Move { project: 1, from: [2, 3, 4], to: [2, 3] }]
+  expect store.save(1, kitchen([2])) == [Move { project: 1, from: [2, 3], to: [2] }]
+
+  _ = store.save(3, kitchen([10, 10]))
+  expect store.pages_of(3) == [3, 4] and store.pages.page_count(:rows) == 4
+}
+
+test "a row that's larger than a page is kept" {
+  var store = new_store(), project = kitchen([1, 1])
+  project.designs[0].cabinets[0].item.note = "é".repeat(2000)
+  _ = store.save(1, project)
+  expect store.fetch(1) == project
+}
+
+type Slot = Int where 0 <= it <= 5
+type Count = Int where 0 <= it <= 24
+type Step = save(Slot, List<Count>) | save_small(Slot, Count) | remove(Slot) | reopen
+
+test "whatever moves, every project reads back from the pages that it should" (steps: List<Step>) {
+  var store = new_store(), model = List<Project?>()
+  for step in steps {
+    change: (Slot, Project?) = match step {
+      :save(slot, counts) => (slot, some(kitchen(counts.first_items(4))))
+      :save_small(slot, count) => (slot, some(kitchen([count / 2])))
+      :remove(slot) => (slot, none)
+      :reopen => {
+        expect store.commit() is none
+        store = open("s", :writing)
+        continue
+      }
+    }
+
+    (wanted, project) = change
+    index = min(wanted, model.size)
+    id = ProjectId(index + 1)
+    var places = List.filled_by(model.size, at => store.pages_of(ProjectId(at + 1)))
+    model.grow_to(index + 1, none)
+    model[index] = project
+    if project is some(saved) {
+      for move in store.save(id, saved) {
+        expect places[move.project - 1] == move.from.map(number => Int(number))
+        places[move.project - 1] = move.to.map(number => Int(number))
+      }
+    } else {
+      store.remove(id)
+    }
+
+    var segment_count = 0
+    for at, expected in model {
+      other = ProjectId(at + 1)
+      pages = store.pages_of(other)
+      segment_count += pages.size
+      expect store.fetch(other) == expected
+      if expected is none { continue }
+
+      // Every move was reported.
+      if places.get(at) is some(reported) and not reported.is_empty() { expect pages == reported }
+
+      // 492 bytes are left after the headers of a page and a segment.
+      if expected is some(kept) {
+        expect (pages.size == 1) == (rows.encode(kept).bytes.size <= 492)
+      }
+    }
+
+    // No page has a stale copy of anything.
+    for number in 1..=store.pages.page_count(:rows) {
+      segment_count -= store.read_page(number).segments.size
+    }
+
+    expect segment_count == 0
+  }
+}
