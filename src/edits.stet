@@ -1,0 +1,189 @@
+// The edits that a user can ask for, and a session that makes some of them in one commit.
+import cli
+import io
+import ./page { ProjectId }
+import ./pager { Fault }
+import ./project { Item, Line, Name, Note, Price, Project, Quantity, Refusal }
+import ./store { Move, Store }
+
+// The number of a project, a design or a cabinet, or `last` for the newest one.
+pub data Ref { number: Int? }
+
+pub Ref is Shown, FromText {
+  misfit = "must be a number, or last"
+
+  fn text(self) -> Text {
+    if @number is some(number) { "{number}" } else { "last" }
+  }
+
+  fn read(text: Str) -> Ref? {
+    if text == "last" { Ref { number: none } } else { Ref { number: try text.parse_digits(10) } }
+  }
+}
+
+pub type Edit = project(ProjectEdit) | design(DesignEdit) | cabinet(CabinetEdit)
+
+pub type ProjectEdit =
+  | add(customer: Name, NewProject)    // start a project
+  | set(project: Ref, ProjectChanges)  // change its customer or its note
+  | remove(project: Ref)               // remove it, with its designs and cabinets
+
+pub type DesignEdit =
+  | add(project: Ref, title: Name)                     // add an empty design
+  | duplicate(project: Ref, design: Ref, title: Name)  // add a copy of a design and its cabinets
+  | rename(project: Ref, design: Ref, title: Name)     // change its title
+  | remove(project: Ref, design: Ref)                  // remove it, with its cabinets
+
+pub type CabinetEdit =
+  | add(project: Ref, design: Ref, code: Name, price: Price, NewCabinet)  // add a line to a design
+  | set(project: Ref, cabinet: Ref, CabinetChanges)  // change a line
+  | move(project: Ref, cabinet: Ref, design: Ref, Destination)  // move it within the project
+  | remove(project: Ref, cabinet: Ref)  // remove a line
+
+pub data NewProject { note: Note = "" }
+pub data ProjectChanges { customer: Name?, note: Note? }
+pub data CabinetChanges { code: Name?, price: Price?, quantity: Quantity?, note: Note? }
+
+pub data NewCabinet {
+  quantity: Quantity = 1,
+  note: Note = "",
+  line: Line?,  // the line to put it on, if not the last
+}
+
+pub data Destination {
+  line: Line?,  // the line to put it on, if not the last
+}
+
+pub Edit is cli.Cli
+pub ProjectEdit is cli.Cli
+pub DesignEdit is cli.Cli
+pub CabinetEdit is cli.Cli
+pub NewCabinet is cli.Cli
+pub Destination is cli.Cli
+
+pub fn Ref.project_id(self, last: u32) -> ProjectId {
+  number = @number else Int(last)
+  if 1 <= number <= last { ProjectId(number) } else { fail Refusal.no_project(number) }
+}
+
+fn Ref.design_id(self, within: Project) -> Int { @number else within.header.last_design }
+fn Ref.cabinet_id(self, within: Project) -> Int { @number else within.header.last_cabinet }
+
+// Projects are edited in memory and placed at the commit, so each is laid out once, however many
+// edits it gets.
+pub program_only type Session {
+  store: Store,
+  last_project: u32,
+  // The projects that have been edited, with none for a removed one. New ones are in number order.
+  drafts: Map<ProjectId, Project?> = Map(),
+}
+
+pub fn begin(folder: Path) -> Session {
+  var opened = store.open(folder, :writing)
+  last_project = opened.last_project()
+  Session { store: opened, last_project }
+}
+
+fn Session.change<E>(
+  edit self,
+  target: Ref,
+  f: fn(ProjectId, edit Project) -> Text fails E,
+) -> Text {
+  id = target.project_id(@last_project)
+  if not @drafts.has(id) { @drafts[id] = @store.fetch(id) }
+  edit draft = @drafts.get(id) else panic("it was just added")
+  edit found = draft else fail Refusal.no_project(id)
+  f(id, edit found)
+}
+
+// Returns a line that says what was done.
+pub fn Session.apply(edit self, request: Edit) -> Text {
+  match request {
+    :project(inner) => @edit_project(inner)
+    :design(inner) => @edit_design(inner)
+    :cabinet(inner) => @edit_cabinet(inner)
+  }
+}
+
+fn Session.edit_project(edit self, request: ProjectEdit) -> Text {
+  match request {
+    :add(customer, options) => {
+      id = ProjectId.of(Int(@last_project) + 1) else fail Fault.out_of_numbers
+      @last_project = id
+      @drafts[id] = Project(customer, options.note)
+      "added project {id}"
+    }
+    :set(target, changes) => @change(target, (id, edit draft) => {
+      if changes.customer is some(customer) { draft.header.customer = customer }
+      if changes.note is some(note) { draft.header.note = note }
+      "changed project {id}"
+    })
+    :remove(target) => {
+      done = @change(target, (id, edit _) => "removed project {id}")
+      @drafts[target.project_id(@last_project)] = none
+      done
+    }
+  }
+}
+
+fn Session.edit_design(edit self, request: DesignEdit) -> Text {
+  match request {
+    :add(target, title) =>
+      @change(target, (_, edit draft) => "added design {draft.add_design(title)}")
+    :duplicate(target, design, title) => @change(target, (_, edit draft) => {
+      "added design {draft.copy_design(design.design_id(draft), title)}"
+    })
+    :rename(target, design, title) => @change(target, (_, edit draft) => {
+      id = design.design_id(draft)
+      draft.rename_design(id, title)
+      "renamed design {id}"
+    })
+    :remove(target, design) => @change(target, (_, edit draft) => {
+      id = design.design_id(draft)
+      draft.remove_design(id)
+      "removed design {id}"
+    })
+  }
+}
+
+fn Session.edit_cabinet(edit self, request: CabinetEdit) -> Text {
+  match request {
+    :add(target, design, code, price, options) => @change(target, (_, edit draft) => {
+      item = Item { code, price, quantity: options.quantity, note: options.note }
+      "added cabinet {draft.add_cabinet(design.design_id(draft), item, options.line)}"
+    })
+    :set(target, cabinet, changes) => @change(target, (_, edit draft) => {
+      id = cabinet.cabinet_id(draft)
+      draft.edit_cabinet(id, (edit item) => {
+        if changes.code is some(code) { item.code = code }
+        if changes.price is some(price) { item.price = price }
+        if changes.quantity is some(quantity) { item.quantity = quantity }
+        if changes.note is some(note) { item.note = note }
+      })
+
+      "changed cabinet {id}"
+    })
+    :move(target, cabinet, design, to) => @change(target, (_, edit draft) => {
+      id = cabinet.cabinet_id(draft)
+      draft.move_cabinet(id, design.design_id(draft), to.line)
+      "moved cabinet {id}"
+    })
+    :remove(target, cabinet) => @change(target, (_, edit draft) => {
+      id = cabinet.cabinet_id(draft)
+      draft.remove_cabinet(id)
+      "removed cabinet {id}"
+    })
+  }
+}
+
+// `warning` is why the log couldn't be tidied after the edits were saved.
+pub data Committed { moves: List<Move>, warning: io.Error? }
+
+pub fn Session.commit(take self) -> Committed {
+  var opened = take @store, moves = List<Move>()
+  for id, draft in @drafts {
+    if draft is some(edited) { moves.append(opened.save(id, edited)) } else { opened.remove(id) }
+  }
+
+  Committed { moves, warning: opened.commit() }
+}
