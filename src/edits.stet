@@ -61,9 +61,10 @@ pub CabinetEdit is cli.Cli
 pub NewCabinet is cli.Cli
 pub Destination is cli.Cli
 
-pub fn Ref.project_id(self, last: u32) -> ProjectId {
-  number = @number else Int(last)
-  if 1 <= number <= last { ProjectId(number) } else { fail Refusal.no_project(number) }
+// `last` is only called if it's needed, since it may read a page.
+pub fn Ref.project_id<E>(self, last: fn() -> u32 fails E) -> ProjectId {
+  number = @number else Int(last())
+  ProjectId.of(number) else fail Refusal.no_project(number)
 }
 
 fn Ref.design_id(self, within: Project) -> Int { @number else within.header.last_design }
@@ -89,7 +90,7 @@ fn Session.change<E>(
   target: Ref,
   f: fn(ProjectId, edit Project) -> Text fails E,
 ) -> Text {
-  id = target.project_id(@last_project)
+  id = target.project_id(() => @last_project)
   if not @drafts.has(id) { @drafts[id] = @store.fetch(id) }
   edit draft = @drafts.get(id) else panic("it was just added")
   edit found = draft else fail Refusal.no_project(id)
@@ -120,7 +121,7 @@ fn Session.edit_project(edit self, request: ProjectEdit) -> Text {
     })
     :remove(target) => {
       done = @change(target, (id, edit _) => "removed project {id}")
-      @drafts[target.project_id(@last_project)] = none
+      @drafts[target.project_id(() => @last_project)] = none
       done
     }
   }

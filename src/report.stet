@@ -1,0 +1,70 @@
+// The words that the commands print.
+import ./page { PageNumber, ProjectId }
+import ./pager { Pager }
+import ./project { Design, Project }
+import ./redo { PageFile }
+import ./store { Move }
+
+// Writes page numbers in their order, with runs shortened, as in 2-4,9.
+fn page_runs(numbers: [PageNumber]) -> Text {
+  var runs = List<Text>(), first = 0
+  for at, number in numbers {
+    if at + 1 < numbers.size and numbers[at + 1] - 1 == number { continue }
+    runs.push(if first == at { "{number}" } else { "{numbers[first]}-{number}" })
+    first = at + 1
+  }
+
+  runs.join(",")
+}
+
+pub fn pages(numbers: [PageNumber]) -> Text {
+  "{if numbers.size == 1 { "page" } else { "pages" }} {page_runs(numbers)}"
+}
+
+// A total can be too large for Money, though each price fits.
+fn total(design: Design) -> Text {
+  var cents = i128(0)
+  for cabinet in design.cabinets {
+    cents += i128(cabinet.item.price.units) * i128(cabinet.item.quantity)
+  }
+
+  "{cents / 100}.{Int(cents % 100).zero_pad(2)}"
+}
+
+fn aside(note: Str) -> Text {
+  if note.is_empty() { "" } else { " ({note})" }
+}
+
+pub fn quote(id: ProjectId, shown: Project) -> Text {
+  var out = "project {id}: {shown.header.customer}{aside(shown.header.note)}\n"
+  for design in shown.designs {
+    out.add("  design {design.id}: {design.title}, total {total(design)}\n")
+    for at, cabinet in design.cabinets {
+      item = cabinet.item
+      out.add("    {at + 1}. cabinet {cabinet.id}: {item.quantity} x {item.code} at {item.price}")
+      out.add("{aside(item.note)}\n")
+    }
+  }
+
+  out
+}
+
+// Lists every page that the pager has been asked for.
+pub fn reads(source: Pager) -> Text {
+  addresses = source.reads.keys()
+  var files = List<Text>()
+  for file in [PageFile.directory, PageFile.space, PageFile.rows] {
+    numbers = addresses.filter(address => address.file == file).map(address => address.number)
+    if not numbers.is_empty() { files.push("{file.name} {page_runs(numbers)}") }
+  }
+
+  logged = addresses.count(address => source.is_in_log(address))
+  "read {addresses.size.with_noun("page", "pages")}: {files.join(", ")} ({logged} from the log)\n"
+}
+
+pub fn move(made: Move) -> Text {
+  "project {made.project} moved from {pages(made.from)} to {pages(made.to)}\n"
+}
+
+expect pages([7]) == "page 7"
+expect pages([2, 3, 4, 9, 1, 5, 6]) == "pages 2-4,9,1,5-6"
