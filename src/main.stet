@@ -5,6 +5,7 @@
 import cli
 import io
 import system
+import ./audit
 import ./edits { CabinetEdit, DesignEdit, Edit, ProjectEdit, Ref }
 import ./pager
 import ./project { Refusal }
@@ -21,6 +22,10 @@ type Command =
   | design(DesignEdit)    // add, duplicate, rename or remove a design
   | cabinet(CabinetEdit)  // add, change, move or remove a cabinet
   | fetch(project: Ref)   // print a whole project, and the pages that it took
+  | list                  // print a line for each project
+  | pages                 // print which projects are on each page
+  | check                 // read the whole store, and report any damage
+  | checkpoint            // copy the redo log's pages to their files, and empty it
 
 data Init {
   page_size: PageSize = 4096,  // in bytes
@@ -37,6 +42,36 @@ fn fetch(folder: Path, target: Ref) -> Text {
   id = target.project_id(() => opened.last_project())
   found = opened.fetch(id) else fail Refusal.no_project(id)
   report.quote(id, found) + report.reads(opened.pages)
+}
+
+fn list(folder: Path) -> Text {
+  var opened = store.open(folder, :reading), output = ""
+  for id in 1..=opened.last_project() {
+    found = opened.fetch(id) else continue
+    output.add(report.summary(id, found, opened.pages_of(id)))
+  }
+
+  output
+}
+
+fn list_pages(folder: Path) -> Text {
+  var opened = store.open(folder, :reading), output = ""
+  for number in 1..=opened.pages.page_count(:rows) {
+    output.add(report.page_use(number, opened.read_page(number), opened.pages.space()))
+  }
+
+  output
+}
+
+fn check(folder: Path) -> Text {
+  var opened = store.open(folder, :reading)
+  report.checked(audit.check(edit opened))
+}
+
+fn checkpoint(folder: Path) -> Text {
+  var pages = pager.open(folder, :writing)
+  pages.checkpoint()
+  "the log is empty\n"
 }
 
 fn finish(take session: edits.Session, take output: Text) -> Text {
@@ -65,6 +100,10 @@ fn run(folder: Path, command: Command) -> Text {
     :design(request) => edit_once(folder, :design(request))
     :cabinet(request) => edit_once(folder, :cabinet(request))
     :fetch(target) => fetch(folder, target)
+    :list => list(folder)
+    :pages => list_pages(folder)
+    :check => check(folder)
+    :checkpoint => checkpoint(folder)
   }
 }
 

@@ -1,5 +1,5 @@
 // These tests run the real main on a simulated machine.
-import server/scenarios { CommandResult, run_command, start_command }
+import server/scenarios { CommandResult, read_file_bytes, run_command, start_command, write_file }
 
 // Runs a command that has to succeed, and returns what it printed.
 fn quotes(command: Str, input: Str = "") -> Text {
@@ -54,6 +54,47 @@ test "an edit says which project it moved, and a fetch which pages it took" with
     expect quotes("design add 2 {"y".repeat(100)}")
       == "added design 1\nproject 2 moved from page 1 to pages 1,3\n"
     expect quotes("fetch last").ends_with("read 3 pages: directory 1, rows 1,3 (3 from the log)\n")
+  })
+}
+
+test "the projects and the pages are listed" with scenarios {
+  with_store(() => {
+    _ = quotes("project add Bo")
+    _ = quotes("project add Cy --note {"x".repeat(500)}")
+    _ = quotes("project add Di --note {"x".repeat(450)}")
+    _ = quotes("project remove 4")
+    expect quotes("list") == """
+      project 1: Ada, 1 design, 2 cabinets, page 1
+      project 2: Bo, 0 designs, 0 cabinets, page 1
+      project 3: Cy, 0 designs, 0 cabinets, pages 2-3
+
+      """
+    expect quotes("pages") == """
+      page 1: 148 of 506 bytes: project 1 (116), project 2 (32)
+      page 2: 506 of 506 bytes: project 3 part 1 (506)
+      page 3: 42 of 506 bytes: project 3 part 2 (42)
+      page 4: empty
+
+      """
+    expect quotes("check") == "ok: 3 projects, 1 design, 2 cabinets, 4 pages\n"
+  })
+}
+
+test "after a checkpoint, pages come from their files, and damage there is reported"
+    with scenarios {
+  with_store(() => {
+    expect quotes("checkpoint") == "the log is empty\n"
+    expect quotes("fetch 1").ends_with("read 2 pages: directory 1, rows 1 (0 from the log)\n")
+
+    var stored = read_file_bytes("s/rows") else panic("the store has that file")
+    stored[30] ^= 1
+    write_file("s/rows", stored)
+    for command in ["fetch 1", "check", "design add 1 Ash"] {
+      expect run_command("s {command}") == CommandResult {
+        exit_code: 3,
+        stderr: "quotes: the store is damaged: page 1 of rows has a wrong checksum\n",
+      }
+    }
   })
 }
 

@@ -1,5 +1,6 @@
 // The words that the commands print.
-import ./page { PageNumber, ProjectId }
+import ./audit { Totals }
+import ./page { Page, PageNumber, ProjectId }
 import ./pager { Pager }
 import ./project { Design, Project }
 import ./redo { PageFile }
@@ -60,6 +61,33 @@ pub fn reads(source: Pager) -> Text {
 
   logged = addresses.count(address => source.is_in_log(address))
   "read {addresses.size.with_noun("page", "pages")}: {files.join(", ")} ({logged} from the log)\n"
+}
+
+pub fn summary(id: ProjectId, shown: Project, numbers: [PageNumber]) -> Text {
+  cabinets = shown.designs.sum(design => design.cabinets.size)
+  "project {id}: {shown.header.customer}, {shown.designs.size.with_noun("design", "designs")}, "
+    + "{cabinets.with_noun("cabinet", "cabinets")}, {pages(numbers)}\n"
+}
+
+pub fn page_use(number: PageNumber, contents: Page, space: Int) -> Text {
+  if contents.segments.is_empty() { return "page {number}: empty\n" }
+
+  tenants = contents.segments.map(segment => {
+    part = if segment.is_whole() { "" } else { " part {Int(segment.part) + 1}" }
+    "project {segment.project}{part} ({segment.size()})"
+  })
+
+  "page {number}: {contents.used()} of {space} bytes: {tenants.join(", ")}\n"
+}
+
+pub fn checked(totals: Totals) -> Text {
+  counts = [
+    totals.projects.with_noun("project", "projects"),
+    totals.designs.with_noun("design", "designs"),
+    totals.cabinets.with_noun("cabinet", "cabinets"),
+    totals.pages.with_noun("page", "pages"),
+  ]
+  "ok: {counts.join(", ")}\n"
 }
 
 pub fn move(made: Move) -> Text {

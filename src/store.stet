@@ -15,7 +15,7 @@ import ./rows
 pub program_only type Store {
   pub readonly pages: Pager,
   // The space map, once something has needed to search it.
-  rooms: FirstFit? = none,
+  search: FirstFit? = none,
 }
 
 // A project that's no longer on just the pages that it was.
@@ -52,15 +52,18 @@ fn Store.write_page(edit self, number: PageNumber, contents: Page) {
   @set_room(number, u32(contents.room(@pages.space())))
 }
 
+// What the space map says of each page.
+pub fn Store.rooms(edit self) -> List<u32> { page_list.entries(edit @pages, :space) }
+
 fn Store.set_room(edit self, number: PageNumber, room: u32) {
   page_list.set(edit @pages, :space, number, room)
-  if edit @rooms is some(rooms) { rooms.set(number - 1, room) }
+  if edit @search is some(search) { search.set(number - 1, room) }
 }
 
 // Returns the first page that has this much room, and adds an empty one if none does.
 fn Store.find_room(edit self, needed: Int) -> PageNumber {
-  if @rooms is none { @rooms = FirstFit(page_list.entries(edit @pages, :space)) }
-  if @rooms is some(rooms) and rooms.find(needed) is some(index) { return PageNumber(index + 1) }
+  if @search is none { @search = FirstFit(@rooms()) }
+  if @search is some(search) and search.find(needed) is some(index) { return PageNumber(index + 1) }
 
   number = PageNumber.of(Int(@pages.page_count(:rows)) + 1) else fail Fault.out_of_numbers
   @write_page(number, Page())
@@ -82,6 +85,10 @@ pub fn Store.segments(edit self, id: ProjectId) -> List<Placed> {
   }
 
   found
+}
+
+pub fn Store.pages_of(edit self, id: ProjectId) -> List<PageNumber> {
+  @segments(id).map(placed => placed.page)
 }
 
 pub fn Store.fetch(edit self, id: ProjectId) -> Project? {
@@ -172,7 +179,7 @@ fn Store.save_divided(
 pub fn Store.save(edit self, id: ProjectId, project: Project) -> List<Move> {
   if not project.has_distinct_ids() { panic("an edit put a design or a cabinet in two places") }
 
-  from = @segments(id).map(placed => placed.page)
+  from = @pages_of(id)
   pieces = division.divide(rows.encode(project), @capacity())
   if pieces is [whole] {
     @save_whole(Segment { project: id, rows: whole }, from)
@@ -183,6 +190,6 @@ pub fn Store.save(edit self, id: ProjectId, project: Project) -> List<Move> {
 
 // Removes a project's rows, if it has any. Its number isn't used again.
 pub fn Store.remove(edit self, id: ProjectId) {
-  @vacate(id, @segments(id).map(placed => placed.page))
+  @vacate(id, @pages_of(id))
   page_list.set(edit @pages, :directory, id, 0)
 }

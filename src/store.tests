@@ -1,4 +1,5 @@
 import system { FakeDisk }
+import ./audit
 import ./samples { kitchen }
 
 with Fs, Disk, FileInfo, FileControl = FakeDisk.new()
@@ -6,10 +7,6 @@ with Fs, Disk, FileInfo, FileControl = FakeDisk.new()
 fn new_store() -> Store {
   pager.create("s", 512)
   open("s", :writing)
-}
-
-fn Store.pages_of(edit self, id: ProjectId) -> List<Int> {
-  @segments(id).map(placed => Int(placed.page))
 }
 
 test "small projects share a page, until one has to leave" {
@@ -65,8 +62,8 @@ test "whatever moves, every project reads back from the pages that it should" (s
     model[index] = project
     if project is some(saved) {
       for move in store.save(id, saved) {
-        expect places[move.project - 1] == move.from.map(number => Int(number))
-        places[move.project - 1] = move.to.map(number => Int(number))
+        expect places[move.project - 1] == move.from
+        places[move.project - 1] = move.to
       }
     } else {
       store.remove(id)
@@ -95,5 +92,6 @@ test "whatever moves, every project reads back from the pages that it should" (s
     }
 
     expect segment_count == 0
+    expect audit.check(edit store).projects == model.count(kept => kept is not none)
   }
 }
