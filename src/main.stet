@@ -6,6 +6,7 @@ import cli
 import io
 import system
 import ./audit
+import ./batch
 import ./edits { CabinetEdit, DesignEdit, Edit, ProjectEdit, Ref }
 import ./pager
 import ./project { Refusal }
@@ -21,6 +22,7 @@ type Command =
   | project(ProjectEdit)  // add, change or remove a project
   | design(DesignEdit)    // add, duplicate, rename or remove a design
   | cabinet(CabinetEdit)  // add, change, move or remove a cabinet
+  | batch                 // make all the edits on standard input, or none of them
   | fetch(project: Ref)   // print a whole project, and the pages that it took
   | list                  // print a line for each project
   | pages                 // print which projects are on each page
@@ -34,6 +36,7 @@ data Init {
 Options is cli.Cli { store as "STORE", command as "COMMAND" }
 
 const exit_refused: u8 = 1
+const exit_usage: u8 = 2
 const exit_store_failed: u8 = 3
 const exit_output_lost: u8 = 4
 
@@ -90,6 +93,14 @@ fn edit_once(folder: Path, request: Edit) -> Text {
   finish(session, "{done}\n")
 }
 
+fn edit_batch(folder: Path) -> Text {
+  // The input is read first, so that the store isn't locked while somebody types.
+  requests = batch.parse(io.read_stdin())
+  var session = edits.begin(folder)
+  done = batch.apply(edit session, requests)
+  finish(session, done)
+}
+
 fn run(folder: Path, command: Command) -> Text {
   match command {
     :init(options) => {
@@ -99,6 +110,7 @@ fn run(folder: Path, command: Command) -> Text {
     :project(request) => edit_once(folder, :project(request))
     :design(request) => edit_once(folder, :design(request))
     :cabinet(request) => edit_once(folder, :cabinet(request))
+    :batch => edit_batch(folder)
     :fetch(target) => fetch(folder, target)
     :list => list(folder)
     :pages => list_pages(folder)
@@ -116,6 +128,10 @@ fn main() -> u8 {
   output = run(options.store.path(), options.command) catch e {
     return match e {
       Refusal(refusal) => report_error(exit_refused, refusal.message())
+      batch.Problem(problem) => report_error(
+        if problem is :refused(_, _) { exit_refused } else { exit_usage },
+        problem.message(),
+      )
       pager.Fault(fault) => report_error(
         if fault is :damaged(_) { exit_store_failed } else { exit_refused },
         fault.message(),

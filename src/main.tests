@@ -146,3 +146,32 @@ test "an edit whose output is lost says that it was done" with scenarios {
     expect quotes("fetch 2").starts_with("project 2: Bo\n")
   })
 }
+
+test "a batch makes its edits in order" with scenarios {
+  with_store(() => {
+    script = "# A new customer\r\nproject add \"Bo O'Neil\"\r\n\n  design add last Ash\n"
+      + "cabinet add last last B#1 5\ncabinet remove 1 2"
+    expect quotes("batch", script)
+      == "added project 2\nadded design 1\nadded cabinet 1\nremoved cabinet 2\n"
+    expect quotes("fetch 2")
+      .contains("Bo O'Neil\n  design 1: Ash, total 5.00\n    1. cabinet 1: 1 x B#1")
+    expect quotes("batch") == ""
+  })
+}
+
+test "a batch with a bad line makes none of its edits" with scenarios {
+  with_store(() => {
+    before = quotes("list")
+    expect run_command("s batch", input: "project add Bo\ndesign remove 1 7\n")
+      == refused("line 2: the project has no design 7")
+    expect run_command("s batch", input: "project add Bo\nproject add 'Cy\n")
+      == CommandResult { exit_code: 2, stderr: "quotes: line 2: a quote isn't closed\n" }
+    for line in ["fetch 1", "project add", "project add --help", "project add 'a\tb'"] {
+      result = run_command("s batch", input: "project add Bo\n{line}\n")
+      expect result.exit_code == 2 and result.stdout == ""
+      expect result.stderr.starts_with("quotes: line 2: ")
+    }
+
+    expect quotes("list") == before
+  })
+}
