@@ -136,6 +136,10 @@ fn main() -> u8 {
         if fault is :damaged(_) { exit_store_failed } else { exit_refused },
         fault.message(),
       )
+      pager.Unconfirmed(failed) => report_error(
+        exit_store_failed,
+        "the edit may or may not be saved, so look before you repeat it: {failed.cause}",
+      )
       io.Error(error) => report_error(exit_store_failed, "{error}")
     }
   }

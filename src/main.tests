@@ -1,5 +1,8 @@
 // These tests run the real main on a simulated machine.
-import server/scenarios { CommandResult, read_file_bytes, run_command, start_command, write_file }
+import server/scenarios {
+  CommandResult, check_all_or_nothing, check_concurrent, power_loss, read_file_bytes, run_command,
+  start_command, write_file,
+}
 
 // Runs a command that has to succeed, and returns what it printed.
 fn quotes(command: Str, input: Str = "") -> Text {
@@ -174,4 +177,99 @@ test "a batch with a bad line makes none of its edits" with scenarios {
 
     expect quotes("list") == before
   })
+}
+
+// Adds project 2, which shares page 1, and project 3, which has two designs on two pages. Some of
+// the pages are left in their files, and some in the log.
+fn with_showroom(scene: fn()) {
+  with_store(() => {
+    designs = "design add 3 Ash\n" + "cabinet add 3 last B600 1\n".repeat(10)
+    _ = quotes("batch", "project add Bo\nproject add Cy\n{designs}{designs}")
+    _ = quotes("checkpoint")
+    _ = quotes("design add 2 Elm")
+    scene()
+  })
+}
+
+const state: [Text] = ["s list", "s pages", "s check"]
+
+// The log's own bytes aren't compared, since each log has a random salt.
+fn check_atomic(command: Str, input: Str = "") {
+  check_all_or_nothing("s {command}", input: input, reads: state, ignored_files: ["s/log"])
+}
+
+// Edits that move rows between pages.
+type Upheaval = evict | divide | join | move_cabinet | remove_project | fill_the_log
+
+fn Upheaval.script(self) -> Text {
+  match self {
+    :evict => "project set 2 --note {"x".repeat(400)}"
+    :divide => "project set 1 --note {"x".repeat(900)}"
+    :join => "design remove 3 1"
+    :move_cabinet => "cabinet move 3 1 2 --line 1"
+    :remove_project => "project remove 3"
+    :fill_the_log => "project set 1 --note {"x".repeat(33_000)}"
+  }
+}
+
+test "whatever fails, an edit happens whole or not at all" with scenarios {
+  set_time_limit(300s)
+  script = each(Upheaval.all).script()
+  with_showroom(() => check_atomic("batch", script))
+}
+
+test "whatever fails, a checkpoint changes nothing" with scenarios {
+  with_showroom(() => check_atomic("checkpoint"))
+}
+
+test "whatever fails, init makes a whole store or none" with scenarios {
+  scenarios.run(main, autostart: false, () => check_atomic("init"))
+}
+
+// The quotes themselves, without the lines about pages.
+fn all_quotes() -> List<Text> {
+  var lines = List<Text>()
+  for id in 1..=3 {
+    for line in quotes("fetch {id}").lines() {
+      if not line.starts_with("read ") { lines.push(line) }
+    }
+  }
+
+  lines
+}
+
+test "whatever fails, a cabinet is in one place, and stays there through a power cut"
+    with scenarios {
+  with_showroom(() => {
+    before = all_quotes()
+    _ = quotes("cabinet move 3 1 2")
+    after = all_quotes()
+    _ = quotes("cabinet move 3 1 1 --line 1")
+
+    result = simulate(() => run_command("s cabinet move 3 1 2"))
+    found = all_quotes()
+    expect found == after or (found == before and result.exit_code != 0)
+
+    // A later edit is built on whatever the failure left.
+    _ = quotes("design rename 2 1 Yew")
+    power_loss()
+    expect all_quotes() == found.map(line => line.replace("Elm", "Yew"))
+    expect quotes("check") == "ok: 3 projects, 4 designs, 22 cabinets, 3 pages\n"
+  })
+}
+
+table Concurrent | arguments: Str {
+  add_project    | "s project add Di"
+  add_cabinet    | "s cabinet add 3 1 W300 75"
+  remove_design  | "s design remove 3 1"
+  checkpoint     | "s checkpoint"
+  fetch          | "s fetch 3"
+}
+
+test "two commands at once act as if one ran after the other" (
+  first: Concurrent,
+  second: Concurrent,
+) with scenarios {
+  set_time_limit(120s)
+  with_showroom(() => check_concurrent(first.arguments, second.arguments, reads: state))
 }

@@ -24,6 +24,10 @@ pub fn Fault.message(self) -> Text {
   }
 }
 
+// Writing a commit's record failed. All of that commit is saved or none of it, but we can't tell
+// which.
+pub data Unconfirmed { cause: io.Error }
+
 pub type Access = reading | writing
 
 // One turn at a store. Readers share their turns, and a writer has its own.
@@ -66,8 +70,14 @@ pub fn open(folder: Path, access: Access) -> Pager {
   }
 
   log = io.read(log_path(folder)) catch io.Error { reason: :missing, .. } { fail Fault.no_store }
-  redo.Contents { header, images, end, is_clean } = redo.parse(log) catch e {
+  redo.Contents { header, images, end, ending } = redo.parse(log) catch e {
     fail Fault.damaged("the log can't be read from byte {e.at}")
+  }
+
+  if access is :reading and ending is :unsealed {
+    // A power cut could still undo that commit, so it's made durable before anybody sees it.
+    _ = take lock
+    return open(folder, :writing)
   }
 
   var files = List<io.File>()
@@ -92,7 +102,7 @@ pub fn open(folder: Path, access: Access) -> Pager {
     pager.logged[image.address] = image.body
   }
 
-  if access is :writing and not is_clean {
+  if access is :writing and ending is not :clean {
     // If the last writer's sync failed, its record reads back but may never reach the disk, however
     // often it's synced. So it's saved afresh before anything is built on it.
     io.save(log_path(folder), log[..end])
@@ -167,8 +177,12 @@ pub fn Pager.commit(take self) -> io.Error? {
 
   record =
     redo.record(@header.salt, @log_size, @staged.map((address, body) => Image { address, body }))
-  log.write_at(@log_size, record)
-  log.sync()
+  {
+    log.write_at(@log_size, record)
+    log.sync()
+  } catch cause {
+    fail Unconfirmed { cause }
+  }
 
   @log_size += record.size
   for address, body in replace(edit @staged, Map()) { @logged[address] = body }

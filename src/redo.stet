@@ -29,14 +29,18 @@ data Commit { images: List<Image> }
 Header is Bytes { is_saved = true }
 Commit is Bytes { is_saved = true }
 
+pub type Ending =
+  | clean
+  | torn      // A writer stopped partway through a record, which doesn't count.
+  | unsealed  // The last record is whole and counts, but it may not be on the disk yet.
+
 pub data Contents {
   header: Header,
   // Those of every whole record, oldest first.
   images: List<Image> = [],
   // Where the last whole record ends, or its seal if it has one.
   end: Size,
-  // False if a writer stopped partway, so that the end may be torn or not yet on the disk.
-  is_clean: Bool = true,
+  ending: Ending = :clean,
 }
 
 // The log can't be read from this byte on.
@@ -98,17 +102,18 @@ fn read_header(log: [u8]) -> Contents? {
 pub fn parse(log: [u8]) -> Contents {
   var contents = read_header(log) else fail Damaged { at: 0 }
   salt = contents.header.salt
-  while contents.is_clean and contents.end < log.size {
-    contents.is_clean = false
+  while contents.end < log.size {
+    contents.ending = :torn
     payload = payload_at(log, salt, contents.end) else break
     commit = bytes.try_decode<Commit>(payload) else fail Damaged { at: contents.end }
     contents.images.append(commit.images)
     contents.end += frame_header_size + payload.size
 
+    contents.ending = :unsealed
     expected = seal(salt, contents.end)
     if not log[contents.end..].starts_with(expected) { break }
     contents.end += expected.size
-    contents.is_clean = true
+    contents.ending = :clean
   }
 
   if has_seal_from(log, salt, contents.end) { fail Damaged { at: contents.end } }

@@ -25,14 +25,16 @@ test "a log that's cut anywhere gives its whole commits and no part of another" 
   Sample { log, record_ends, seal_ends } = sample()
   empty_size = begin(header).size
   for size in empty_size..=log.size {
-    whole = commits()[..record_ends.count(end => end <= size)].flat_map(images => images)
+    whole_count = record_ends.count(end => end <= size)
+    whole = commits()[..whole_count].flat_map(images => images)
     contents = parse(log[..size])
     expect contents.header == header and contents.images == whole
-    expect contents.is_clean == (size == empty_size or seal_ends.has(size))
+    expect (contents.ending is :clean) == (size == empty_size or seal_ends.has(size))
+    expect (contents.ending is :unsealed) == (whole_count > seal_ends.count(end => end <= size))
 
     // A power cut can also leave zeros in place of the rest.
     padded = parse(log[..size] + List.filled(64, u8(0)))
-    expect padded.images == whole and not padded.is_clean
+    expect padded.images == whole and padded.ending is not :clean
   }
 }
 
@@ -58,5 +60,6 @@ test "an older log's records aren't taken for this one's" {
 test "any bytes after the last seal are a torn write" (tail: List<u8>) {
   log = sample().log
   contents = parse(log + tail)
-  expect contents.end == log.size and contents.is_clean == tail.is_empty()
+  expect contents.end == log.size
+    and contents.ending == if tail.is_empty() { :clean } else { :torn }
 }
