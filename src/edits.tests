@@ -1,4 +1,5 @@
 import system { FakeDisk }
+import ./audit
 
 with Fs, Disk, FileInfo, FileControl = FakeDisk.new()
 
@@ -35,4 +36,164 @@ test "nothing is saved before the commit" {
   _ = session.run("project add Ada")
   _ = take session
   expect fetch(1) is none
+}
+
+// The model keeps three flat tables, as a plain database would, and deletes children by hand.
+type Small = Int where 1 <= it <= 3
+type Length = Int where 0 <= it <= 300
+
+type Step =
+  | add_project
+  | remove_project(Small)
+  | add_design(Small)
+  | duplicate_design(Small, Small)
+  | remove_design(Small, Small)
+  | add_cabinets(Small, Small, note: Length, count: Small, line: Small?)
+  | set_note(Small, cabinet: Small, Length)
+  | move_cabinet(Small, cabinet: Small, design: Small, line: Small?)
+  | remove_cabinet(Small, cabinet: Small)
+  | commit
+
+data LineRow { project: Int, design: Int, id: Int, note: Int }
+
+data Model {
+  projects: List<Int> = [],
+  designs: List<(Int, Int)> = [],
+  lines: List<LineRow> = [],
+  last_ids: Map<Text, Int> = Map(),
+}
+
+fn Model.next_id(edit self, kind: Str) -> Int {
+  edit last = @last_ids.get_or_insert(kind, 0)
+  last += 1
+  last
+}
+
+fn Model.lines_of(self, project: Int, design: Int) -> List<LineRow> {
+  @lines.filter(row => row.project == project and row.design == design)
+}
+
+fn Model.find_line(self, project: Int, id: Int) -> Int? {
+  @lines.find_where(row => row.project == project and row.id == id)
+}
+
+// Returns false if there's no such design or line.
+fn Model.insert(edit self, row: LineRow, line: Small?) -> Bool {
+  others = @lines_of(row.project, row.design)
+  index = (line else others.size + 1) - 1
+  if not @designs.has((row.project, row.design)) or index > others.size { return false }
+  at = if others.get(index) is some(next) { @lines.find(next) } else { @lines.size }
+  @lines.insert(at else panic("that row came from the list"), row)
+  true
+}
+
+fn line_option(line: Small?) -> Text {
+  if line is some(number) { "--line={number}" } else { "" }
+}
+
+// Returns the step's command, and whether it should be accepted. If not, the model is spoiled.
+fn Model.follow(edit self, step: Step) -> (Text, Bool) {
+  match step {
+    :add_project => {
+      @projects.push(@next_id("project"))
+      ("project add Ada", true)
+    }
+    :remove_project(p) => {
+      exists = @projects.has(p)
+      @projects.retain(id => id != p)
+      @designs.retain(design => design.0 != p)
+      @lines.retain(row => row.project != p)
+      ("project remove {p}", exists)
+    }
+    :add_design(p) => {
+      @designs.push((p, @next_id("design {p}")))
+      ("design add {p} Oak", @projects.has(p))
+    }
+    :duplicate_design(p, d) => {
+      exists = @designs.has((p, d))
+      design = @next_id("design {p}")
+      @designs.push((p, design))
+      for row in @lines_of(p, d) {
+        @lines.push(LineRow { ..row, design, id: @next_id("line {p}") })
+      }
+
+      ("design duplicate {p} {d} Oak", exists)
+    }
+    :remove_design(p, d) => {
+      exists = @designs.has((p, d))
+      @designs.retain(design => design != (p, d))
+      @lines.retain(row => not (row.project == p and row.design == d))
+      ("design remove {p} {d}", exists)
+    }
+    :add_cabinets(p, d, note, _, line) => {
+      row = LineRow { project: p, design: d, id: @next_id("line {p}"), note }
+      (
+        "cabinet add {p} {d} B600 1 --note={"x".repeat(note)} {line_option(line)}",
+        @insert(row, line),
+      )
+    }
+    :set_note(p, c, note) => {
+      at = @find_line(p, c)
+      if at is some(index) { @lines[index].note = note }
+      ("cabinet set {p} {c} --note={"x".repeat(note)}", at is not none)
+    }
+    :move_cabinet(p, c, d, line) => {
+      command = "cabinet move {p} {c} {d} {line_option(line)}"
+      at = @find_line(p, c) else return (command, false)
+      row = @lines.remove(at)
+      (command, @insert(LineRow { ..row, design: d }, line))
+    }
+    :remove_cabinet(p, c) => {
+      at = @find_line(p, c)
+      if at is some(index) { _ = @lines.remove(index) }
+      ("cabinet remove {p} {c}", at is not none)
+    }
+    :commit => panic("a commit isn't an edit")
+  }
+}
+
+fn Model.compare_with_store(self) {
+  var opened = store.open("s", :reading)
+  expect audit.check(edit opened).cabinets == @lines.size
+  for id in 1..=opened.last_project() {
+    found = opened.fetch(id)
+    expect (found is not none) == @projects.has(id)
+    shown = found else continue
+    expect shown.designs.map(design => (Int(id), design.id))
+      == @designs.filter(design => design.0 == id)
+    for design in shown.designs {
+      expect design.cabinets.map(cabinet => (cabinet.id, Int(cabinet.item.note.size)))
+        == @lines_of(id, design.id).map(row => (row.id, row.note))
+    }
+  }
+}
+
+test "edits agree with three plain tables" (steps: List<Step>) {
+  // These give the generated steps something to edit, on a page that's nearly full.
+  var start = List<Step>()
+  for p in [Small(1), 2, 3] {
+    start.extend([:add_project, :add_design(p), :add_design(p), :add_cabinets(p, 1, 0, 3, none)])
+  }
+
+  pager.create("s", 512)
+  var model = Model {}, session = begin("s")
+  for step in start + [Step.commit] + steps + [Step.commit] {
+    if step is :commit {
+      expect session.commit().warning is none
+      model.compare_with_store()
+      session = begin("s")
+      continue
+    }
+
+    for _ in 0..if step is :add_cabinets(_, _, _, count, _) { count } else { 1 } {
+      var next = copy model
+      (command, is_valid) = next.follow(step)
+      if is_valid {
+        _ = session.run(command)
+        model = next
+      } else {
+        expect session.run(command) fails Refusal(_)
+      }
+    }
+  }
 }
