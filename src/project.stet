@@ -46,7 +46,8 @@ pub fn Project.new(customer: Name, note: Note = "") -> Project {
 }
 
 fn Project.find_design(self, id: Int) -> Int {
-  @designs.find_where(design => design.id == id) else fail Refusal.no_design(id)
+  // The newest designs are edited most, above all by a batch that's building them.
+  @designs.find_last_where(design => design.id == id) else fail Refusal.no_design(id)
 }
 
 // Returns the index of the cabinet's design, and its index there.

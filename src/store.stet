@@ -118,6 +118,8 @@ fn Store.lodge(edit self, take segment: Segment) -> PageNumber {
   }
 
   page_list.set(edit @pages, :directory, segment.project, number)
+
+  // allow(slow-guard): it only adds up the segments of one page
   if contents.put(segment, space) is not none { panic("the page had room") }
   @write_page(number, contents)
   number
@@ -133,6 +135,8 @@ fn Store.save_whole(edit self, take segment: Segment, from: [PageNumber]) -> Lis
 
   @vacate(id, from[1..])
   var contents = @read_page(home)
+
+  // allow(slow-guard): it only adds up the segments of one page
   leaver = contents.put(segment, @pages.space())
   @write_page(home, contents)
   if take leaver is some(moved) {

@@ -1,0 +1,37 @@
+#!/bin/sh
+# Loads many projects, makes each of them grow, and then builds one very large project.
+set -eu
+
+"$PROGRAM" shop init > /dev/null
+awk 'BEGIN {
+  for (p = 1; p <= 10000; p++) {
+    print "project add Customer" p
+    print "design add last Oak"
+    for (c = 1; c <= 10; c++) print "cabinet add last last B" c " 189.50"
+  }
+}' | "$PROGRAM" shop batch > /dev/null
+
+# Every project about doubles, so many have to move, and yet each still takes one page of rows.
+awk 'BEGIN { for (p = 1; p <= 10000; p++) print "design duplicate " p " 1 Gloss" }' |
+  "$PROGRAM" shop batch > out
+test "$(grep -c 'moved from' out)" -gt 1000
+"$PROGRAM" shop list > out
+test "$(grep -c ', 2 designs, 20 cabinets, page [0-9]*$' out)" = 10000
+"$PROGRAM" shop fetch 7777 | tail -n 1 | grep -q '^read 2 pages: '
+
+# The pages are at least three quarters full.
+"$PROGRAM" shop pages | awk '{ used += $3 } END { exit !(used > 0.75 * 4090 * NR) }'
+
+awk 'BEGIN {
+  print "project add Hotel"
+  for (d = 1; d <= 1000; d++) {
+    print "design add last Room" d
+    for (c = 1; c <= 100; c++) print "cabinet add last last B" c " 1"
+  }
+}' | "$PROGRAM" shop batch > /dev/null
+
+# A page has room for one of those designs and not two, so that's 1,000 pages and the directory's.
+"$PROGRAM" shop fetch last > out
+tail -n 1 out | grep -q '^read 1,001 pages: '
+awk '$2 == "cabinet" && $3 + 0 != ++seen { exit 1 } END { exit seen != 100000 }' out
+"$PROGRAM" shop check | grep -q '^ok: 10,001 projects, 21,000 designs, 300,000 cabinets, '
