@@ -95,8 +95,13 @@ pub fn Page.put(edit self, take segment: Segment, space: Space) -> Segment? {
 pub fn Page.encode(self) -> List<u8> {
   require @used() <= 65_535
 
+  // What `put` counts is what a page really takes.
+  claim result.size == @used()
+
   var body = List<u8>()
-  for segment in @segments {
+  for at, segment in @segments {
+    invariant body.size == @segments[..at].sum(done => done.size())
+
     body.put_le32(segment.project)
     body.put_le32(segment.part)
     body.put_le32(segment.next else 0)

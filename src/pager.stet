@@ -171,6 +171,11 @@ pub fn Pager.write(edit self, address: Address, take body: List<u8>) {
 // Ends a writer's turn, and makes its changes durable. If this fails, all or none of them are made.
 // If it returns an error, they're safe in the log, and only the tidying after that failed.
 pub fn Pager.commit(take self) -> io.Error? {
+  // Changes aren't reported as saved, sealed or copied to the page files until the log is synced.
+  claim if succeeds and not (old @staged).is_empty() { io.File.sync returned _ }
+  claim before redo.seal(_, _) { io.File.sync returned _ }
+  claim before Pager.checkpoint(_) { io.File.sync returned _ }
+
   // Opening the log syncs its name, in case the checkpoint that made it was killed before that.
   log = io.open_to_write(log_path(@folder), create: true)
   if @staged.is_empty() { return none }

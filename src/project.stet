@@ -108,8 +108,16 @@ pub fn Project.edit_cabinet(edit self, id: Int, change: fn(edit Item)) {
   change(edit @designs[at].cabinets[index].item)
 }
 
+spec fn Project.copies_of(self, cabinet: Cabinet) -> Int {
+  @designs.sum(design => design.cabinets.count(other => other == cabinet))
+}
+
 // Moves a cabinet to a line of any design in the project, including the one that it's in.
 pub fn Project.move_cabinet(edit self, id: Int, design: Int, line: Line? = none) {
+  // It arrives only by leaving: the project has just the cabinets that it had.
+  claim every cabinet: Cabinet { @copies_of(cabinet) == (old self).copies_of(cabinet) }
+  claim if fails { self == old self }
+
   (source, from_index) = @find_cabinet(id)
   target = @find_design(design)
   to_index = insertion_index(line, @designs[target].cabinets.size - Int(source == target))
