@@ -91,7 +91,10 @@ fn Session.change<E>(
   f: fn(ProjectId, edit Project) -> Text fails E,
 ) -> Text {
   id = target.project_id(() => @last_project)
-  if not @drafts.has(id) { @drafts[id] = @store.fetch(id) }
+  if not @drafts.has(id) {
+    @drafts[id] = @store.fetch(id) else fail Refusal.no_project(id)
+  }
+
   edit draft = @drafts.get(id) else panic("it was just added")
   edit found = draft else fail Refusal.no_project(id)
   f(id, edit found)

@@ -38,6 +38,15 @@ test "nothing is saved before the commit" {
   expect fetch(1) is none
 }
 
+test "a refused edit leaves no trace in the session" {
+  pager.create("s", 512)
+  var session = begin("s")
+  expect session.run("design add 2 Oak") fails Refusal.no_project(2)
+  _ = session.run("project add Ada")
+  expect session.commit().warning is none
+  expect begin("s").last_project == 1
+}
+
 // The model keeps three flat tables, as a plain database would, and deletes children by hand.
 type Small = Int where 1 <= it <= 3
 type Length = Int where 0 <= it <= 300
