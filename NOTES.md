@@ -18,3 +18,20 @@
    power cut.
 6. A fetch reports the pages that it really read.
 7. A damaged page is reported, and is never shown as somebody's quote.
+
+## Other rules
+- Projects are numbered from 1, and designs and cabinets from 1 within their project. No number is
+  used again, so `last` is refused if the newest one has been removed.
+- Removing a design or a project removes everything in it. A cabinet can't move to another project.
+- Texts can be any length, but have no control characters. Only a note can be blank.
+- A price has at most two decimal places and isn't negative, and a quantity is at least 1.
+- A batch skips blank lines, and lines that start with `#`. Its projects are placed once, at its
+  end, and are held in memory until then.
+- A command waits while another is editing the store. Commands that only read run side by side.
+- An edit that's killed, or says that it may or may not be saved, is made whole or not at all.
+  Repeating an `add` that was made adds a second row, so fetch the project first.
+- Whatever a command shows is durable. So after a crash, even a fetch may have to finish the
+  recovery, which needs permission to write and some free space.
+- If the disk fails after an edit is safe in the log, the command warns and still exits with 0.
+- Empty pages are used again, but the files never shrink.
+- The disk is trusted not to spoil bytes beside those that were being written when the power failed.
