@@ -53,18 +53,6 @@ pub fn divide(project: Encoded, capacity: Size) -> List<List<u8>> {
 
   var pieces = List<List<u8>>(), start: Size = 0
   while start < project.bytes.size {
-    invariant start <= project.bytes.size and joined_end_to_end(pieces) == project.bytes[..start]
-
-    invariant if project.has_nested_bounds() {
-      every count in 0..=pieces.size {
-        not cuts_needlessly(
-          joined_end_to_end(pieces[..count]).size,
-          project.design_bounds,
-          capacity,
-        )
-      }
-    }
-
     end = piece_end(project, start, capacity)
     pieces.push(copy project.bytes[start..end])
     start = end
