@@ -17,7 +17,8 @@
 5. An edit happens whole or not at all, and once it's reported as done, it survives a kill or a
    power cut.
 6. A fetch reports the pages that it really read.
-7. A damaged page is reported, and is never shown as somebody's quote.
+7. A damaged page is reported, and is never shown as somebody's quote. So is damage to the log that
+   loses a reported edit, within the limit that README.md gives.
 
 ## Other rules
 - Projects are numbered from 1, and designs and cabinets from 1 within their project. No number is
@@ -33,5 +34,7 @@
 - Whatever a command shows is durable. So after a crash, even a fetch may have to finish the
   recovery, which needs permission to write and some free space.
 - If the disk fails after an edit is safe in the log, the command warns and still exits with 0.
+- A store with no `receipt` file is valid, and gets one from its next edit. So removing that file
+  accepts the loss of a damaged log's end.
 - Empty pages are used again, but the files never shrink.
 - The disk is trusted not to spoil bytes beside those that were being written when the power failed.

@@ -11,6 +11,10 @@ fn quotes(command: Str, input: Str = "") -> Text {
   result.stdout
 }
 
+fn stored_bytes(name: Str) -> List<u8> {
+  read_file_bytes("s/{name}") else panic("the store has that file")
+}
+
 fn refused(message: Str) -> CommandResult {
   CommandResult { exit_code: 1, stderr: "quotes: {message}\n" }
 }
@@ -89,7 +93,7 @@ test "after a checkpoint, pages come from their files, and damage there is repor
     expect quotes("checkpoint") == "the log is empty\n"
     expect quotes("fetch 1").ends_with("read 2 pages: directory 1, rows 1 (0 from the log)\n")
 
-    var stored = read_file_bytes("s/rows") else panic("the store has that file")
+    var stored = stored_bytes("rows")
     stored[30] ^= 1
     write_file("s/rows", stored)
     for command in ["fetch 1", "check", "design add 1 Ash"] {
@@ -98,6 +102,28 @@ test "after a checkpoint, pages come from their files, and damage there is repor
         stderr: "quotes: the store is damaged: page 1 of rows has a wrong checksum\n",
       }
     }
+  })
+}
+
+test "damage to the log's end is reported, and the old price isn't shown" with scenarios {
+  with_store(() => {
+    _ = quotes("checkpoint")
+    empty_size = stored_bytes("log").size
+    _ = quotes("cabinet set 1 1 --price 150")
+    log = stored_bytes("log")
+
+    // The end is zeroed or cut off, from inside the record or from its start.
+    kept = each(log.size - 32, empty_size)
+    spoiled = log[..kept] + List.filled(each(0, log.size - kept), u8(0))
+    write_file("s/log", spoiled)
+    for command in ["fetch 1", "check", "design add 1 Ash", "checkpoint"] {
+      expect run_command("s {command}") == CommandResult {
+        exit_code: 3,
+        stderr: "quotes: the store is damaged: the log can't be read from byte {empty_size}\n",
+      }
+    }
+
+    expect stored_bytes("log") == spoiled
   })
 }
 
@@ -193,9 +219,11 @@ fn with_showroom(scene: fn()) {
 
 const state: [Text] = ["s list", "s pages", "s check"]
 
-// The log's own bytes aren't compared, since each log has a random salt.
+// The bytes of the log and its receipt aren't compared, since each log has a random salt.
 fn check_atomic(command: Str, input: Str = "") {
-  check_all_or_nothing("s {command}", input: input, reads: state, ignored_files: ["s/log"])
+  check_all_or_nothing("s {command}", input: input, reads: state, ignored_files: [
+    "s/log", "s/receipt",
+  ])
 }
 
 // Edits that move rows between pages.

@@ -48,8 +48,12 @@ pub program_only type Pager {
 }
 
 fn log_path(folder: Path) -> Path { "{folder}/log" }
+fn receipt_path(folder: Path) -> Path { "{folder}/receipt" }
 fn file_path(folder: Path, file: PageFile) -> Path { "{folder}/{file.name}" }
 fn new_salt() -> u64 { Random.bytes(8).load_le64(0) }
+
+// The receipt is never synced. An old one or none at all is safe, and only notices less.
+fn open_receipt(folder: Path) -> io.File { io.open_to_write(receipt_path(folder), durable: false) }
 
 pub fn create(folder: Path, page_size: PageSize) {
   io.make_folders(folder)
@@ -59,6 +63,8 @@ pub fn create(folder: Path, page_size: PageSize) {
     // A killed init leaves empty files. One with pages in it is a store that has lost its log.
     if io.open_to_write(file_path(folder, file)).size() > 0 { fail Fault.already_exists }
   }
+
+  _ = open_receipt(folder)
 
   // The log comes last, since it's what makes the folder a store.
   io.save(log_path(folder), redo.begin(redo.Header { page_size, salt: new_salt() }))
@@ -70,7 +76,8 @@ pub fn open(folder: Path, access: Access) -> Pager {
   }
 
   log = io.read(log_path(folder)) catch io.Error { reason: :missing, .. } { fail Fault.no_store }
-  redo.Contents { header, images, end, ending } = redo.parse(log) catch e {
+  receipt = io.read(receipt_path(folder)) catch io.Error { reason: :missing, .. } { List<u8>() }
+  redo.Contents { header, images, end, ending } = redo.parse(log, receipt) catch e {
     fail Fault.damaged("the log can't be read from byte {e.at}")
   }
 
@@ -193,6 +200,7 @@ pub fn Pager.commit(take self) -> io.Error? {
   for address, body in replace(edit @staged, Map()) { @logged[address] = body }
   {
     log.write_at(@log_size, redo.seal(@header.salt, @log_size))
+    open_receipt(@folder).write_at(0, redo.receipt(@header.salt, @log_size))
     if @log_size > max_log_pages * @header.page_size { @checkpoint() }
   } catch e {
     return e

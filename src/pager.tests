@@ -49,6 +49,18 @@ test "a store isn't made over another, even one that has lost its log" {
   expect create("s", 512) fails Fault.already_exists
 }
 
+test "a store that has no receipt is read, and gets one from its next commit" {
+  create("s", 512)
+  fill(1, "old")
+  io.remove("s/receipt")
+  expect bodies() == ["old"]
+
+  before = io.read("s/log")
+  fill(1, "new")
+  io.save("s/log", before)
+  expect bodies() fails Fault.damaged(_)
+}
+
 test "a page that's changed, misplaced or cut off is reported" {
   create("s", 512)
   fill(2, "same")

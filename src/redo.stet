@@ -3,6 +3,9 @@
 // A record holds the new contents of every page that its commit changed. Its seal is only written
 // once the record is synced. So a broken record with no seal after it is a write that a crash cut
 // short, while one with a seal after it was whole once, and has been damaged.
+//
+// Damage to the log's end can take the last seal along with its record. So each commit also leaves
+// a receipt outside the log, which says how far the log had been synced.
 import bytes { Bytes }
 import crc
 import ./page { PageNumber }
@@ -81,6 +84,14 @@ pub fn seal(salt: u64, at: Size) -> List<u8> {
   concat([seal_mark, salt.le_bytes(), u64(at).le_bytes()])
 }
 
+// Returns bytes that say the same as that seal, to be kept in a file of their own.
+pub fn receipt(salt: u64, at: Size) -> List<u8> { frame(salt, 0, u64(at).le_bytes()) }
+
+// Returns none for a receipt that's missing, torn or another log's.
+fn synced_size(latest_receipt: [u8], salt: u64) -> u64? {
+  payload_at(latest_receipt, salt, 0)?.le64(0)
+}
+
 fn has_seal_from(log: [u8], salt: u64, start: Size) -> Bool {
   var at = start
   while log[at..].find_bytes(seal_mark) is some(distance) {
@@ -99,7 +110,7 @@ fn read_header(log: [u8]) -> Contents? {
   Contents { header, end: log_mark.size + frame_header_size + payload.size }
 }
 
-pub fn parse(log: [u8]) -> Contents {
+pub fn parse(log: [u8], latest_receipt: [u8] = []) -> Contents {
   var contents = read_header(log) else fail Damaged { at: 0 }
   salt = contents.header.salt
   while contents.end < log.size {
@@ -117,5 +128,9 @@ pub fn parse(log: [u8]) -> Contents {
   }
 
   if has_seal_from(log, salt, contents.end) { fail Damaged { at: contents.end } }
+  if synced_size(latest_receipt, salt) is some(size) and size > contents.end {
+    fail Damaged { at: contents.end }
+  }
+
   contents
 }

@@ -63,3 +63,33 @@ test "any bytes after the last seal are a torn write" (tail: List<u8>) {
   expect contents.end == log.size
     and contents.ending == if tail.is_empty() { :clean } else { :torn }
 }
+
+test "with its receipt, a log that has lost any of its last record is reported" {
+  Sample { log, record_ends, .. } = sample()
+  latest = receipt(7, record_ends[1])
+  for size in begin(header).size..=log.size {
+    for spoiled in [copy log[..size], log[..size] + List.filled(log.size - size, u8(0))] {
+      if size < record_ends[1] {
+        expect parse(spoiled, latest) fails Damaged { .. }
+      } else {
+        expect parse(spoiled, latest).images == parse(log).images
+      }
+    }
+  }
+}
+
+test "a receipt that's old, torn or another log's doesn't condemn a torn write" {
+  Sample { log, record_ends, seal_ends } = sample()
+  torn = log[..seal_ends[0] + 20]
+  (earlier, later) = (receipt(7, record_ends[0]), receipt(7, record_ends[1]))
+  for harmless in [earlier, receipt(8, record_ends[1])] {
+    expect parse(torn, harmless) == parse(torn)
+  }
+
+  // A power cut can leave any mix of two receipts, or a part of one.
+  for at in 0..later.size {
+    for mixed in [copy later[..at], later[..at] + earlier[at..], earlier[..at] + later[at..]] {
+      if mixed != later { expect parse(torn, mixed) == parse(torn) }
+    }
+  }
+}
