@@ -46,6 +46,7 @@ pub program_only type Pager {
   // The pages that this turn has read, in order.
   pub readonly reads: Set<Address> = Set(),
 }
+  claim @files.size == 3
 
 fn log_path(folder: Path) -> Path { "{folder}/log" }
 fn receipt_path(folder: Path) -> Path { "{folder}/receipt" }
@@ -175,13 +176,48 @@ pub fn Pager.write(edit self, address: Address, take body: List<u8>) {
   @staged[address] = body
 }
 
+// Whether each file that has been written has been synced since.
+spec fn are_writes_synced() -> Bool {
+  after io.File.write_at(written, _, _) returned _ {
+    any io.File.sync(synced) returned _ { synced.name == written.name }
+  }
+}
+
+spec fn has_written(file: io.File, at: Int, data: [u8]) -> Bool {
+  any io.File.write_at(to, offset, written) returned _ {
+    to.name == file.name and offset == at and written == data
+  }
+}
+
+fn write_durably(file: io.File, at: Size, data: [u8]) {
+  claim if succeeds { has_written(file, at, data) and are_writes_synced() }
+
+  file.write_at(at, data)
+  file.sync()
+}
+
 // Ends a writer's turn, and makes its changes durable. If this fails, all or none of them are made.
 // If it returns an error, they're safe in the log, and only the tidying after that failed.
 pub fn Pager.commit(take self) -> io.Error? {
-  // Changes aren't reported as saved, sealed or copied to the page files until the log is synced.
-  claim if succeeds and not (old @staged).is_empty() { io.File.sync returned _ }
-  claim before redo.seal(_, _) { io.File.sync returned _ }
-  claim before Pager.checkpoint(_) { io.File.sync returned _ }
+  // Changes aren't reported as saved, sealed or copied to the page files until they're durable.
+  claim if succeeds and not (old @staged).is_empty() { write_durably returned _ }
+  claim before redo.seal(_, _) { write_durably returned _ }
+  claim before redo.receipt(_, _) { write_durably returned _ }
+  claim before Pager.checkpoint(_) { write_durably returned _ }
+
+  // What's made durable is a record of every changed page, at the end of the log.
+  claim before write_durably(file, at, data) {
+    file.name == log_path(old @folder).display()
+      and at == old @log_size
+      and last redo.record returned record
+      and data == record
+  }
+
+  claim before redo.record(salt, at, images) {
+    salt == old @header.salt
+      and at == old @log_size
+      and every address, body in old @staged { images.has(Image { address, body }) }
+  }
 
   // Opening the log syncs its name, in case the checkpoint that made it was killed before that.
   log = io.open_to_write(log_path(@folder), create: true)
@@ -189,12 +225,7 @@ pub fn Pager.commit(take self) -> io.Error? {
 
   record =
     redo.record(@header.salt, @log_size, @staged.map((address, body) => Image { address, body }))
-  {
-    log.write_at(@log_size, record)
-    log.sync()
-  } catch cause {
-    fail Unconfirmed { cause }
-  }
+  write_durably(log, @log_size, record) catch cause { fail Unconfirmed { cause } }
 
   @log_size += record.size
   for address, body in replace(edit @staged, Map()) { @logged[address] = body }
@@ -209,9 +240,29 @@ pub fn Pager.commit(take self) -> io.Error? {
   none
 }
 
+spec fn Pager.has_copied(self, address: Address, body: [u8]) -> Bool {
+  at = (address.number - 1) * @header.page_size
+  has_written(@files[Int(address.file)], at, to_disk(address, body, @header.page_size))
+}
+
 // Copies the log's pages to their files, and then begins an empty log.
 pub fn Pager.checkpoint(edit self) {
   require @staged.is_empty()
+
+  // The log is only replaced once all of its pages are in their files, and those have been synced.
+  claim before io.save(_, _, _) { are_writes_synced() }
+  claim before io.save(_, _, _) {
+    every address, body in old @logged { (old self).has_copied(address, body) }
+  }
+
+  claim before io.save(_, _, durable) { durable }
+  claim never uses files except [
+    io.File.size,
+    io.File.resize,
+    io.File.write_at,
+    io.File.sync,
+    io.save,
+  ]
 
   // Blocks that a failed checkpoint added may never reach the disk, even if they're written again.
   // All of their pages are still in the log, so they're cut off first.
@@ -220,12 +271,25 @@ pub fn Pager.checkpoint(edit self) {
     if file.size() > settled_size { file.resize(settled_size) }
   }
 
-  for address in @logged.keys().sorted_by(address => (Int(address.file), address.number)) {
+  addresses = @logged.keys().sorted_by(address => (Int(address.file), address.number))
+  for done, address in addresses {
+    invariant every i in 0..done { @has_copied(addresses[i], @logged[addresses[i]]) }
+    invariant every io.File.write_at(written, _, _) returned _ {
+      any file in @files { file.name == written.name }
+    }
+
     body = @logged.get(address) else panic("that's one of its keys")
     @files[Int(address.file)].write_at(@offset(address), to_disk(address, body, @header.page_size))
   }
 
-  for file in @files { file.sync() }
+  for done, file in @files {
+    invariant after io.File.write_at(written, _, _) returned _ {
+      (any i in done..@files.size { @files[i].name == written.name })
+        or any io.File.sync(synced) returned _ { synced.name == written.name }
+    }
+
+    file.sync()
+  }
 
   header = redo.Header { ..@header, salt: new_salt(), page_counts: @page_counts }
   empty_log = redo.begin(header)
