@@ -6,6 +6,8 @@
 - "Moving a project" is read as the engine moving it between pages. No command asks for a move.
 - "The order of its lines" is read as the order of the cabinets in each design, which the user sets,
   and the order of the designs, which is the order in which they were added.
+- "The pages each fetch took" is read as the pages of the directory and of rows that it used. The
+  log, which every command reads whole, isn't counted (rule 6).
 - Only small projects share pages. A project that needs several pages has them to itself, so the
   room that's left on them waits for that project to grow.
 
@@ -16,7 +18,9 @@
 4. No cabinet outlives its design or appears in two places, even after a kill.
 5. An edit happens whole or not at all, and once it's reported as done, it survives a kill or a
    power cut.
-6. A fetch reports the pages that it really read.
+6. A fetch reports just the pages that it used, each once, and how many of those came from the log.
+   It reads no others from the page files. Reading the whole log and its receipt, as every command
+   does first, isn't counted.
 7. A damaged page is reported, and is never shown as somebody's quote. So is damage to the log that
    loses a reported edit, within the limit that README.md gives.
 

@@ -41,6 +41,9 @@ const exit_store_failed: u8 = 3
 const exit_output_lost: u8 = 4
 
 fn fetch(folder: Path, target: Ref) -> Text {
+  // Once the store is open, there's no way to read it that the report doesn't count.
+  claim never uses files except [pager.open, pager.Pager.read]
+
   var opened = store.open(folder, :reading)
   id = target.project_id(() => opened.last_project())
   found = opened.fetch(id) else fail Refusal.no_project(id)

@@ -47,6 +47,7 @@ pub program_only type Pager {
   pub readonly reads: Set<Address> = Set(),
 }
   claim @files.size == 3
+  claim every method except [read] { identical(@reads, old @reads) }
 
 fn log_path(folder: Path) -> Path { "{folder}/log" }
 fn receipt_path(folder: Path) -> Path { "{folder}/receipt" }
@@ -159,6 +160,23 @@ pub fn damaged_page(address: Address, problem: Str) -> Fault {
 
 // Returns the page's latest body.
 pub fn Pager.read(edit self, address: Address) -> List<u8> {
+  // The page is counted, and no other is.
+  claim every other: Address {
+    @reads.has(other) == (other == address or (old @reads).has(other))
+  }
+
+  // It's read from its file just if there's no newer copy, and nothing else is read.
+  claim never uses files except [io.File.read_exact]
+  claim if succeeds {
+    io.File.read_exact.calls.size == Int(not (@staged.has(address) or @logged.has(address)))
+  }
+
+  claim before io.File.read_exact(file, at, size) {
+    file.name == (old @files)[Int(address.file)].name
+      and size == old @header.page_size
+      and at == (address.number - 1) * size
+  }
+
   _ = @reads.add(address)
   if @staged.get(address) is some(body) { return body }
   if @logged.get(address) is some(body) { return body }

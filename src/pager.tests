@@ -39,6 +39,14 @@ test "a long log is emptied" {
   expect io.read("s/log").size < 100 and bodies() == List.filled(70, "x".repeat(506))
 }
 
+test "small commits never leave a log of more than 64 pages for a fetch to read" {
+  create("s", 512)
+  for _ in 0..150 {
+    fill(1, "x".repeat(506))
+    expect io.read("s/log").size <= 64 * 512
+  }
+}
+
 test "a store isn't made over another, even one that has lost its log" {
   expect bodies() fails Fault.no_store
   create("s", 512)

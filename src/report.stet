@@ -50,7 +50,7 @@ pub fn quote(id: ProjectId, shown: Project) -> Text {
   out
 }
 
-// Lists every page that the pager has been asked for.
+// Lists every page that the pager has been asked for. Reading the log to open it isn't counted.
 pub fn reads(source: Pager) -> Text {
   addresses = source.reads.keys()
   var files = List<Text>()
