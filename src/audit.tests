@@ -3,6 +3,7 @@ import system { FakeDisk }
 import ./page { Page, PageNumber, Segment }
 import ./page_list
 import ./pager { Pager }
+import ./project { Project }
 import ./redo { Address }
 import ./samples { kitchen }
 
@@ -46,8 +47,10 @@ test "cabinets that outlive their project are found" {
 }
 
 test "a cabinet in two places is found" {
-  var twice = kitchen([2])
-  twice.designs[0].cabinets[1].id = 1
+  sound = kitchen([2])
+  var designs = copy sound.designs
+  designs[0].cabinets[1].id = 1
+  twice = Project.of(sound.header, designs)
   expect check_after((edit pages) => pages.put(1, Segment {
     project: 1,
     rows: rows.encode(twice).bytes,

@@ -118,8 +118,8 @@ fn Session.edit_project(edit self, request: ProjectEdit) -> Text {
       "added project {id}"
     }
     :set(target, changes) => @change(target, (id, edit draft) => {
-      if changes.customer is some(customer) { draft.header.customer = customer }
-      if changes.note is some(note) { draft.header.note = note }
+      if changes.customer is some(customer) { draft.set_customer(customer) }
+      if changes.note is some(note) { draft.set_note(note) }
       "changed project {id}"
     })
     :remove(target) => {

@@ -22,7 +22,43 @@ pub data Design { id: Int, title: Name, cabinets: List<Cabinet> = [] }
 
 // Designs and cabinets are numbered from 1 within their project, and no number is used twice.
 pub data Header { customer: Name, note: Note = "", last_design: Int = 0, last_cabinet: Int = 0 }
-pub data Project { header: Header, designs: List<Design> = [] }
+
+pub type Project { pub readonly header: Header, pub readonly designs: List<Design> = [] }
+  // No edit puts a design or a cabinet in two places.
+  claim every method {
+    if (old self).is_well_numbered() { @is_well_numbered() }
+  }
+  // No edit brings back a number that has been used.
+  claim every method { @follows(old self) }
+  // A refused edit changes nothing.
+  claim every method {
+    if fails { self == old self }
+  }
+
+spec fn Project.designs_numbered(self, id: Int) -> Int { @designs.count(design => design.id == id) }
+
+spec fn Project.cabinets_numbered(self, id: Int) -> Int {
+  @designs.sum(design => design.cabinets.count(cabinet => cabinet.id == id))
+}
+
+// Each design and each cabinet appears once, under a number that the project has given out.
+pub spec fn Project.is_well_numbered(self) -> Bool {
+  @header.last_design >= 0 and @header.last_cabinet >= 0 and every id: Int {
+    @designs_numbered(id) <= Int(1 <= id <= @header.last_design)
+      and @cabinets_numbered(id) <= Int(1 <= id <= @header.last_cabinet)
+  }
+}
+
+// Whatever this has that `earlier` didn't is under a number that `earlier` hadn't given out.
+spec fn Project.follows(self, earlier: Project) -> Bool {
+  @header.last_design >= earlier.header.last_design
+    and @header.last_cabinet >= earlier.header.last_cabinet
+    and every id: Int {
+      (id > earlier.header.last_design or @designs_numbered(id) <= earlier.designs_numbered(id))
+        and (id > earlier.header.last_cabinet
+          or @cabinets_numbered(id) <= earlier.cabinets_numbered(id))
+    }
+}
 
 // Why an edit wasn't made.
 pub type Refusal =
@@ -42,8 +78,18 @@ pub fn Refusal.message(self) -> Text {
 }
 
 pub fn Project.new(customer: Name, note: Note = "") -> Project {
+  claim result.is_well_numbered()
+
   Project { header: Header { customer, note } }
 }
+
+// Puts a project together from its stored rows.
+pub fn Project.of(take header: Header, take designs: List<Design>) -> Project {
+  Project { header, designs }
+}
+
+pub fn Project.set_customer(edit self, customer: Name) { @header.customer = customer }
+pub fn Project.set_note(edit self, note: Note) { @header.note = note }
 
 fn Project.find_design(self, id: Int) -> Int {
   // The newest designs are edited most, above all by a batch that's building them.
@@ -73,12 +119,27 @@ pub fn Project.add_design(edit self, title: Name) -> Int {
   @header.last_design
 }
 
+proof fn counts_run(cabinets: [Cabinet], last: Int, id: Int) {
+  require every at, cabinet in cabinets { cabinet.id == last + at + 1 }
+  claim cabinets.count(cabinet => cabinet.id == id) == Int(last < id <= last + cabinets.size)
+}
+
 // Starts an alternative from an existing design. The copied cabinets get numbers of their own.
 pub fn Project.copy_design(edit self, id: Int, title: Name) -> Int {
   var cabinets = copy @designs[@find_design(id)].cabinets
-  for edit cabinet in cabinets {
+  for at, edit cabinet in cabinets {
+    invariant @header.last_cabinet == old @header.last_cabinet + at
+    invariant every i in 0..at { cabinets[i].id == old @header.last_cabinet + i + 1 }
+
     @header.last_cabinet += 1
     cabinet.id = @header.last_cabinet
+  }
+
+  prove every number: Int {
+    cabinets.count(cabinet => cabinet.id == number)
+      == Int(old @header.last_cabinet < number <= @header.last_cabinet)
+  } by {
+    counts_run(cabinets, old @header.last_cabinet, number)
   }
 
   @header.last_design += 1
@@ -116,7 +177,6 @@ spec fn Project.copies_of(self, cabinet: Cabinet) -> Int {
 pub fn Project.move_cabinet(edit self, id: Int, design: Int, line: Line? = none) {
   // It arrives only by leaving: the project has just the cabinets that it had.
   claim every cabinet: Cabinet { @copies_of(cabinet) == (old self).copies_of(cabinet) }
-  claim if fails { self == old self }
 
   (source, from_index) = @find_cabinet(id)
   target = @find_design(design)
@@ -130,12 +190,34 @@ pub fn Project.remove_cabinet(edit self, id: Int) {
   _ = @designs[at].cabinets.remove(index)
 }
 
-// Whether each design and each cabinet appears once, under a number that the project has given out.
+// Tests a project that came from the disk, which the claims on its edits can't vouch for.
 pub fn Project.has_distinct_ids(self) -> Bool {
+  claim result == @is_well_numbered()
+
+  if @header.last_design < 0 or @header.last_cabinet < 0 { return false }
   var designs = Set<Int>(), cabinets = Set<Int>()
-  for design in @designs {
+  for at, design in @designs {
+    invariant every id: Int {
+      @designs[..at].count(done => done.id == id) == Int(designs.has(id))
+        and @designs[..at].sum(done => done.cabinets.count(cabinet => cabinet.id == id))
+          == Int(cabinets.has(id))
+    }
+
+    invariant every id in designs { 1 <= id <= @header.last_design }
+    invariant every id in cabinets { 1 <= id <= @header.last_cabinet }
+
+    prove @designs_numbered(design.id) > Int(designs.has(design.id))
     if not (1 <= design.id <= @header.last_design and designs.add(design.id)) { return false }
-    for cabinet in design.cabinets {
+    spec earlier = cabinets
+    for index, cabinet in design.cabinets {
+      invariant every id: Int {
+        Int(earlier.has(id)) + design.cabinets[..index].count(done => done.id == id)
+          == Int(cabinets.has(id))
+      }
+
+      invariant every id in cabinets { 1 <= id <= @header.last_cabinet }
+
+      prove @cabinets_numbered(cabinet.id) > Int(cabinets.has(cabinet.id))
       if not (1 <= cabinet.id <= @header.last_cabinet and cabinets.add(cabinet.id)) { return false }
     }
   }

@@ -63,5 +63,5 @@ pub fn decode(stored: [u8]) -> Project? {
     }
   }
 
-  Project { header, designs }
+  Project.of(header, designs)
 }

@@ -31,7 +31,7 @@ test "a project that outgrows a page gets its own, and gives them back as it shr
 
 test "a row that's larger than a page is kept" {
   var store = new_store(), project = kitchen([1, 1])
-  project.designs[0].cabinets[0].item.note = "é".repeat(2000)
+  project.edit_cabinet(1, (edit item) => item.note = "é".repeat(2000))
   _ = store.save(1, project)
   expect store.fetch(1) == project
 }
