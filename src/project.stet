@@ -1,5 +1,6 @@
 // A project as the sales staff see it, and the edits that they make to one. A cabinet is held
 // inside its design, so there's no way to write down one that has none.
+part proofs/project
 
 // Text that prints on one line.
 pub type Note = Text
@@ -60,6 +61,35 @@ spec fn Project.follows(self, earlier: Project) -> Bool {
     }
 }
 
+spec fn Project.has_design(self, id: Int) -> Bool {
+  any design in @designs { design.id == id }
+}
+
+spec fn Project.has_cabinet(self, id: Int) -> Bool {
+  any design in @designs {
+    any cabinet in design.cabinets { cabinet.id == id }
+  }
+}
+
+// The same designs are in the same order, whatever their cabinets are.
+spec fn Project.has_designs_of(self, earlier: Project) -> Bool {
+  @designs.size == earlier.designs.size and every at, design in @designs {
+    design.id == earlier.designs[at].id and design.title == earlier.designs[at].title
+  }
+}
+
+spec fn lines_except(lines: [Cabinet], id: Int) -> List<Cabinet> {
+  lines.filter(cabinet => cabinet.id != id)
+}
+
+// The cabinet is on that line, or else last, and the others are in the order that they had.
+spec fn is_inserted(lines: [Cabinet], cabinet: Cabinet, line: Line?, others: [Cabinet]) -> Bool {
+  above = (line else others.size + 1) - 1
+  above <= others.size and lines == others[..above] + [cabinet] + others[above..]
+}
+
+spec fn is_line_usable(line: Line?, others: [Cabinet]) -> Bool { (line else 1) <= others.size + 1 }
+
 // Why an edit wasn't made.
 pub type Refusal =
   | no_project(Int)
@@ -92,14 +122,34 @@ pub fn Project.set_customer(edit self, customer: Name) { @header.customer = cust
 pub fn Project.set_note(edit self, note: Note) { @header.note = note }
 
 fn Project.find_design(self, id: Int) -> Int {
+  claim succeeds == @has_design(id)
+  claim if succeeds { 0 <= result < @designs.size and @designs[result].id == id }
+  claim if succeeds and @is_well_numbered() {
+    every at, design in @designs { at == result or design.id != id }
+  }
+
+  proof if @is_well_numbered() { has_one_design(@designs, id) }
+
   // The newest designs are edited most, above all by a batch that's building them.
   @designs.find_last_where(design => design.id == id) else fail Refusal.no_design(id)
 }
 
 // Returns the index of the cabinet's design, and its index there.
 fn Project.find_cabinet(self, id: Int) -> (Int, Int) {
+  claim succeeds == @has_cabinet(id)
+  claim if succeeds { @designs.get(result.0)?.cabinets.get(result.1)?.id == id }
+  claim if succeeds and @is_well_numbered() {
+    every at, design in @designs {
+      lines_except(design.cabinets, id)
+        == if at == result.0 { design.cabinets.without(result.1) } else { design.cabinets }
+    }
+  }
+
   for at, design in @designs {
-    if design.cabinets.find_where(cabinet => cabinet.id == id) is some(index) { return (at, index) }
+    if design.cabinets.find_where(cabinet => cabinet.id == id) is some(index) {
+      proof if @is_well_numbered() { is_only_line(@designs, at, index, id) }
+      return (at, index)
+    }
   }
 
   fail Refusal.no_cabinet(id)
@@ -114,18 +164,31 @@ fn insertion_index(line: Line?, others: Size) -> Int {
 
 // Returns the new design's number.
 pub fn Project.add_design(edit self, title: Name) -> Int {
+  claim @designs == old @designs + [Design { id: result, title }]
+
   @header.last_design += 1
   @designs.push(Design { id: @header.last_design, title })
   @header.last_design
 }
 
-proof fn counts_run(cabinets: [Cabinet], last: Int, id: Int) {
-  require every at, cabinet in cabinets { cabinet.id == last + at + 1 }
-  claim cabinets.count(cabinet => cabinet.id == id) == Int(last < id <= last + cabinets.size)
-}
-
 // Starts an alternative from an existing design. The copied cabinets get numbers of their own.
 pub fn Project.copy_design(edit self, id: Int, title: Name) -> Int {
+  claim succeeds == (old self).has_design(id)
+
+  // The copy goes last, and has the same items in the same order.
+  claim if succeeds and (old self).is_well_numbered() {
+    @designs.last() is some(made)
+      and @designs == old @designs + [made]
+      and made.id == result
+      and made.title == title
+      and every original in old @designs {
+        if original.id == id {
+          made.cabinets.map(cabinet => cabinet.item)
+            == original.cabinets.map(cabinet => cabinet.item)
+        }
+      }
+  }
+
   var cabinets = copy @designs[@find_design(id)].cabinets
   for at, edit cabinet in cabinets {
     invariant @header.last_cabinet == old @header.last_cabinet + at
@@ -148,15 +211,56 @@ pub fn Project.copy_design(edit self, id: Int, title: Name) -> Int {
 }
 
 pub fn Project.rename_design(edit self, id: Int, title: Name) {
+  claim succeeds == (old self).has_design(id)
+  claim if (old self).is_well_numbered() {
+    @designs == (old @designs).map(was => if was.id == id { Design { ..was, title } } else { was })
+  }
+
   at = @find_design(id)
   @designs[at].title = title
 }
 
 // Removes the design along with its cabinets.
-pub fn Project.remove_design(edit self, id: Int) { _ = @designs.remove(@find_design(id)) }
+pub fn Project.remove_design(edit self, id: Int) {
+  claim succeeds == (old self).has_design(id)
+  claim if (old self).is_well_numbered() {
+    @designs == (old @designs).filter(design => design.id != id)
+  }
+
+  // None of its cabinets outlives it.
+  claim if (old self).is_well_numbered() {
+    every design in old @designs {
+      if design.id == id {
+        every cabinet in design.cabinets { @cabinets_numbered(cabinet.id) == 0 }
+      }
+    }
+  }
+
+  _ = @designs.remove(@find_design(id))
+}
 
 // Returns the new cabinet's number.
 pub fn Project.add_cabinet(edit self, design: Int, take item: Item, line: Line? = none) -> Int {
+  claim @has_designs_of(old self)
+  claim if (old self).is_well_numbered() {
+    succeeds == any was in old @designs { was.id == design and is_line_usable(line, was.cabinets) }
+  }
+
+  claim if succeeds and (old self).is_well_numbered() {
+    every at, was in old @designs {
+      if was.id == design {
+        is_inserted(
+          @designs[at].cabinets,
+          Cabinet { id: result, item: old item },
+          line,
+          was.cabinets,
+        )
+      } else {
+        @designs[at] == was
+      }
+    }
+  }
+
   at = @find_design(design)
   index = insertion_index(line, @designs[at].cabinets.size)
   @header.last_cabinet += 1
@@ -165,6 +269,17 @@ pub fn Project.add_cabinet(edit self, design: Int, take item: Item, line: Line? 
 }
 
 pub fn Project.edit_cabinet(edit self, id: Int, change: fn(edit Item)) {
+  claim succeeds == (old self).has_cabinet(id)
+
+  // No line moves, and no other line changes.
+  claim @has_designs_of(old self)
+  claim every at, was in old @designs {
+    lines = @designs[at].cabinets
+    lines.size == was.cabinets.size and every index, cabinet in was.cabinets {
+      if cabinet.id == id { lines[index].id == id } else { lines[index] == cabinet }
+    }
+  }
+
   (at, index) = @find_cabinet(id)
   change(edit @designs[at].cabinets[index].item)
 }
@@ -178,6 +293,26 @@ pub fn Project.move_cabinet(edit self, id: Int, design: Int, line: Line? = none)
   // It arrives only by leaving: the project has just the cabinets that it had.
   claim every cabinet: Cabinet { @copies_of(cabinet) == (old self).copies_of(cabinet) }
 
+  claim @has_designs_of(old self)
+  claim if (old self).is_well_numbered() {
+    succeeds
+      == ((old self).has_cabinet(id) and any was in old @designs {
+        was.id == design and is_line_usable(line, lines_except(was.cabinets, id))
+      })
+  }
+
+  // It's on the line that was asked for, and every other line keeps its design and its order.
+  claim if succeeds and (old self).is_well_numbered() {
+    every at, was in old @designs {
+      (lines, others) = (@designs[at].cabinets, lines_except(was.cabinets, id))
+      if was.id == design {
+        any moved in lines { moved.id == id and is_inserted(lines, moved, line, others) }
+      } else {
+        lines == others
+      }
+    }
+  }
+
   (source, from_index) = @find_cabinet(id)
   target = @find_design(design)
   to_index = insertion_index(line, @designs[target].cabinets.size - Int(source == target))
@@ -186,6 +321,12 @@ pub fn Project.move_cabinet(edit self, id: Int, design: Int, line: Line? = none)
 }
 
 pub fn Project.remove_cabinet(edit self, id: Int) {
+  claim succeeds == (old self).has_cabinet(id)
+  claim @has_designs_of(old self)
+  claim if (old self).is_well_numbered() {
+    every at, was in old @designs { @designs[at].cabinets == lines_except(was.cabinets, id) }
+  }
+
   (at, index) = @find_cabinet(id)
   _ = @designs[at].cabinets.remove(index)
 }
