@@ -1,6 +1,8 @@
 // A project as it's stored: its own row, and then each design's row followed by that design's
 // cabinets, in line order. A row's position is all that says whose child it is, so a cabinet has no
 // reference that could dangle.
+part proofs/rows
+
 import bytes { Bytes }
 import ./project { Cabinet, Design, Header, Name, Project }
 
@@ -27,20 +29,62 @@ pub spec fn Encoded.has_nested_bounds(self) -> Bool {
     and every bound in @design_bounds { @row_bounds.has(bound) }
 }
 
+spec fn cabinet_bytes(cabinet: Cabinet) -> List<u8> { bytes.written(Row.cabinet(cabinet)) }
+
+spec fn design_bytes(design: Design) -> List<u8> {
+  bytes.written(Row.design(design.id, design.title)) + design.cabinets.flat_map(cabinet_bytes)
+}
+
+// The project's own row, and then the rows of these designs.
+spec fn bytes_of(header: Header, designs: [Design]) -> List<u8> {
+  bytes.written(Row.project(header)) + designs.flat_map(design_bytes)
+}
+
+// The bytes that a project is stored as.
+pub spec fn encoding(project: Project) -> List<u8> {
+  opaque
+
+  claim result.size > 0
+
+  bytes_of(project.header, project.designs)
+}
+
 fn Encoded.add(edit self, row: Row) {
   bytes.encode_to(row, edit @bytes)
   @row_bounds.push(@bytes.size)
 }
 
 pub fn encode(project: Project) -> Encoded {
+  claim result.bytes == encoding(project)
   claim result.has_nested_bounds()
+
+  // The design bounds are just where the designs begin and end.
+  claim result.design_bounds.size == project.designs.size + 2
+  claim every count in 0..=project.designs.size {
+    result.design_bounds[count + 1] == bytes_of(project.header, project.designs[..count]).size
+  }
 
   var encoded = Encoded { bytes: [], design_bounds: [0], row_bounds: [0] }
   encoded.add(:project(project.header))
   encoded.design_bounds.push(encoded.bytes.size)
-  for design in project.designs {
+  for done, design in project.designs {
+    invariant encoded.bytes == bytes_of(project.header, project.designs[..done])
+    invariant encoded.has_nested_bounds() and encoded.design_bounds.size == done + 2
+    invariant every count in 0..=done {
+      encoded.design_bounds[count + 1] == bytes_of(project.header, project.designs[..count]).size
+    }
+
     encoded.add(:design(design.id, design.title))
-    for cabinet in design.cabinets { encoded.add(:cabinet(cabinet)) }
+    spec before = encoded
+    for line, cabinet in design.cabinets {
+      invariant encoded.bytes == before.bytes + design.cabinets[..line].flat_map(cabinet_bytes)
+      invariant encoded.design_bounds == before.design_bounds
+      invariant rises_to(encoded.row_bounds, encoded.bytes.size)
+      invariant every bound in encoded.design_bounds { encoded.row_bounds.has(bound) }
+
+      encoded.add(:cabinet(cabinet))
+    }
+
     encoded.design_bounds.push(encoded.bytes.size)
   }
 
@@ -49,10 +93,35 @@ pub fn encode(project: Project) -> Encoded {
 
 // Returns none unless these are the rows of exactly one project.
 pub fn decode(stored: [u8]) -> Project? {
+  // A project reads back as it was written.
+  claim every project: Project {
+    if stored == encoding(project) { result == project }
+  }
+
+  prove every project: Project {
+    if stored == encoding(project) {
+      is_next(stored, 0, :project(project.header), [], project.designs)
+    }
+  } by {
+    reading_starts(stored, project)
+  }
+
   var at = 0
   :project(header) = try bytes.try_decode_at<Row>(stored, edit at) else return none
   var designs = List<Design>()
   while at < stored.size {
+    invariant every project: Project {
+      if stored == encoding(project) {
+        header == project.header and has_read(stored, at, designs, project.designs)
+      }
+    }
+
+    prove every project: Project {
+      if stored == encoding(project) { can_go_on(stored, at, designs, project.designs) }
+    } by {
+      reading_goes_on(stored, at, designs, project.designs)
+    }
+
     match try bytes.try_decode_at<Row>(stored, edit at) {
       :project(_) => return none
       :design(id, title) => designs.push(Design { id, title })
@@ -61,6 +130,12 @@ pub fn decode(stored: [u8]) -> Project? {
         design.cabinets.push(cabinet)
       }
     }
+  }
+
+  prove every project: Project {
+    if stored == encoding(project) { designs == project.designs }
+  } by {
+    reading_ends(stored, at, designs, project.designs)
   }
 
   Project.of(header, designs)
