@@ -1,4 +1,6 @@
 // What a page of rows holds, and which project leaves when it's full.
+part proofs/page
+
 import cursor
 
 // Projects and pages are numbered from 1.
@@ -92,21 +94,64 @@ pub fn Page.put(edit self, take segment: Segment, space: Space) -> Segment? {
   @segments.remove(choose_leaver(@segments, excess, space))
 }
 
+// A segment's header has its project, its part, its next page or 0, and the size of its rows.
+spec fn first_segment(body: [u8]) -> Segment? {
+  claim if result is some(segment) { segment_header_size + segment.rows.size <= body.size }
+
+  if body.size < segment_header_size { return none }
+  (project, part) = (little_endian(body[..4]), little_endian(body[4..8]))
+  (next, end) = (little_endian(body[8..12]), segment_header_size + little_endian(body[12..14]))
+  if project == 0 or end > body.size { return none }
+  Segment {
+    project: ProjectId(project),
+    part: u32(part),
+    next: PageNumber.of(next),
+    rows: body[segment_header_size..end],
+  }
+}
+
+spec fn parsed(body: [u8]) -> List<Segment>? {
+  decreases body.size
+
+  if body.is_empty() { return [] }
+  first = try first_segment(body)
+  [first] + try parsed(body[segment_header_size + first.rows.size..])
+}
+
+// The segments of the page that's stored as these bytes, or none if they aren't a page.
+pub spec fn segments_in(body: [u8]) -> List<Segment>? {
+  opaque
+  segments = try parsed(body)
+  is_distinct = every i in 0..segments.size {
+    every j in 0..i { segments[i].project != segments[j].project }
+  }
+
+  if is_distinct { segments } else { none }
+}
+
 pub fn Page.encode(self) -> List<u8> {
   require @used() <= 65_535
 
   // What `put` counts is what a page really takes.
   claim result.size == @used()
+  claim segments_in(result) == @segments
 
   var body = List<u8>()
   for at, segment in @segments {
     invariant body.size == @segments[..at].sum(done => done.size())
+    invariant parsed(body) == @segments[..at]
 
+    spec earlier = body
     body.put_le32(segment.project)
     body.put_le32(segment.part)
     body.put_le32(segment.next else 0)
     body.put_le16(u16(segment.rows.size))
     body.extend(segment.rows)
+    spec added = body[earlier.size..]
+    prove body == earlier + added
+    prove first_segment(added) == segment
+    prove parsed(added) == [segment]
+    proof parses_joined(earlier, added)
   }
 
   body
@@ -114,8 +159,13 @@ pub fn Page.encode(self) -> List<u8> {
 
 // Returns none if these aren't the bytes of a page.
 pub fn decode(body: [u8]) -> Page? {
+  claim result?.segments == segments_in(body)
+
   var page = Page {}, input = cursor.new(body)
   while not input.is_at_end() {
+    invariant parsed(body)
+      == if parsed(input.rest) is some(rest) { some(page.segments + rest) } else { none }
+
     segment = try (read_segment(edit input) catch _ { return none })
     if page.segment(segment.project) is not none { return none }
     page.segments.push(segment)
@@ -125,9 +175,21 @@ pub fn decode(body: [u8]) -> Page? {
 }
 
 fn read_segment(edit input: cursor.Cursor) -> Segment? {
+  claim if fails { first_segment(old input.rest) is none }
+  claim if succeeds { result == first_segment(old input.rest) }
+  claim if succeeds and result is some(segment) {
+    input.rest == (old input.rest)[segment_header_size + segment.rows.size..]
+  }
+
   project = try ProjectId.of(input.le32())
   part = input.le32()
   next = PageNumber.of(input.le32())
   size = input.le16()
   Segment { project, part, next, rows: copy input.bytes(size) }
+}
+
+// A page reads back as it was written.
+pub proof fn reads_back(page: Page) {
+  require page.used() <= 65_535
+  claim decode(page.encode()) == page
 }
