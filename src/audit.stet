@@ -27,12 +27,7 @@ pub fn check(edit opened: Store) -> Totals {
       fail Fault.damaged("project {id} isn't divided where it should be")
     }
 
-    for placed in segments {
-      edit count = reached.get(placed.page - 1)
-        else fail Fault.damaged("project {id} is on a page past the last")
-      count += 1
-    }
-
+    for placed in segments { reached[placed.page - 1] += 1 }
     totals.projects += 1
     totals.designs += found.designs.size
     totals.cabinets += found.designs.sum(design => design.cabinets.size)

@@ -74,6 +74,12 @@ test "a chain that loops is found" {
   })) fails Fault.damaged("page 2 of rows lacks its part of project 2")
 }
 
+test "a project past the last page is found" {
+  expect check_after(
+    (edit pages) => page_list.set(edit pages, :directory, 1, 4)
+  ) fails Fault.damaged("page 4 of rows is missing")
+}
+
 test "a wrong space map is found" {
   expect check_after((edit pages) => page_list.set(edit pages, :space, 2, 506)) fails Fault.damaged(
     "the space map is wrong about page 2"

@@ -1,7 +1,7 @@
 // A list of numbers that's kept in a file of pages, and counted from 1. The directory is one, with
 // each project's first page, and the space map is another, with each page's room.
 import ./page { PageNumber }
-import ./pager { Pager }
+import ./pager { Pager, Snapshot }
 import ./redo { Address, PageFile }
 
 const entry_size = 4
@@ -16,14 +16,33 @@ fn locate(pages: Pager, file: PageFile, index: u32) -> (Address, Int) {
   (Address { file, number }, (Int(index) - 1) % per_page(pages) * entry_size)
 }
 
+// What the list has at this index.
+pub spec fn entry(pages: Snapshot, file: PageFile, index: u32) -> u32? {
+  opaque
+  if index == 0 { return none }
+  fit = pages.space / entry_size
+  body = try pages.body(Address { file, number: PageNumber((index - 1) / fit + 1) })
+  offset = (index - 1) % fit * entry_size
+  if offset + entry_size > body.size {
+    none
+  } else {
+    u32(little_endian(body[offset..offset + entry_size]))
+  }
+}
+
 // Every page but the last is full.
 pub fn size(edit pages: Pager, file: PageFile) -> Int {
+  claim pages.has_only_read(old pages)
+
   number = PageNumber.of(pages.page_count(file)) else return 0
   (Int(number) - 1) * per_page(pages) + pages.read(Address { file, number }).size / entry_size
 }
 
 // Reads at most one page. Returns none past the end of the list.
 pub fn get(edit pages: Pager, file: PageFile, index: u32) -> u32? {
+  claim pages.has_only_read(old pages)
+  claim if pages.is_steady { succeeds and result == entry(pages.snapshot(), file, index) }
+
   (address, offset) = locate(pages, file, index)
   if address.number > pages.page_count(file) { return none }
   pages.read(address).le32(offset)
@@ -31,6 +50,21 @@ pub fn get(edit pages: Pager, file: PageFile, index: u32) -> u32? {
 
 // Changes an entry, or adds the one after the last.
 pub fn set(edit pages: Pager, file: PageFile, index: u32, value: u32) {
+  spec before = (old pages).snapshot()
+  claim pages.follows(old pages)
+
+  // The entry is set, and no other entry or file changes.
+  claim if succeeds and pages.is_steady {
+    every other: u32 {
+      entry(pages.snapshot(), file, other)
+        == if other == index { some(value) } else { entry(before, file, other) }
+    }
+  }
+
+  claim every address: Address {
+    address.file == file or pages.snapshot().body(address) == before.body(address)
+  }
+
   (address, offset) = locate(pages, file, index)
   var body = if address.number > pages.page_count(file) { List<u8>() } else { pages.read(address) }
   if body.le32(offset) == value { return }
@@ -39,6 +73,8 @@ pub fn set(edit pages: Pager, file: PageFile, index: u32, value: u32) {
 }
 
 pub fn entries(edit pages: Pager, file: PageFile) -> List<u32> {
+  claim pages.has_only_read(old pages)
+
   var found = List<u32>()
   for number in 1..=pages.page_count(file) {
     body = pages.read(Address { file, number })

@@ -45,9 +45,57 @@ pub program_only type Pager {
   page_counts: [u32; 3],
   // The pages that this turn has read, in order.
   pub readonly reads: Set<Address> = Set(),
+  // A proof can't see the files, so this stands for the bodies of the pages in them. No claim
+  // depends on the value that it starts with: each is proved for every value that it could have.
+  on_disk: ProofOnly<SpecMap<Address, List<u8>>> = proof_only(SpecMap()),
+  // Whether every read of a page file has succeeded, and found what `on_disk` has. Claims about
+  // what a store holds suppose this, which is to say that the disk works and nobody else writes.
+  pub readonly is_steady: ProofOnly<Bool> = proof_only(true),
 }
   claim @files.size == 3
   claim every method except [read] { identical(@reads, old @reads) }
+
+// For proofs: all that a turn's pages hold at one moment.
+pub spec type Snapshot {
+  pub readonly space: Space,
+  page_counts: [u32; 3],
+  on_disk: SpecMap<Address, List<u8>>,
+  logged: SpecMap<Address, List<u8>>,
+  staged: SpecMap<Address, List<u8>>,
+}
+
+pub spec fn Pager.snapshot(self) -> Snapshot {
+  Snapshot {
+    space: @header.page_size - page_header_size,
+    page_counts: @page_counts,
+    on_disk: @on_disk,
+    logged: SpecMap.of(@logged),
+    staged: SpecMap.of(@staged),
+  }
+}
+
+pub spec fn Snapshot.page_count(self, file: PageFile) -> u32 { @page_counts[Int(file)] }
+
+pub spec fn Snapshot.body(self, address: Address) -> List<u8>? {
+  opaque
+
+  claim if address.number > @page_count(address.file) { result is none }
+
+  if address.number > @page_count(address.file) { return none }
+  @staged.get(address) else @logged.get(address) else @on_disk.get(address)
+}
+
+// Pages may have been added or changed since `earlier`.
+pub spec fn Pager.follows(self, earlier: Pager) -> Bool {
+  (earlier.is_steady or not @is_steady)
+    and @snapshot().space == earlier.snapshot().space
+    and @snapshot().page_count(:rows) >= earlier.snapshot().page_count(:rows)
+}
+
+// Pages have only been read since `earlier`.
+pub spec fn Pager.has_only_read(self, earlier: Pager) -> Bool {
+  (earlier.is_steady or not @is_steady) and identical(@snapshot(), earlier.snapshot())
+}
 
 fn log_path(folder: Path) -> Path { "{folder}/log" }
 fn receipt_path(folder: Path) -> Path { "{folder}/receipt" }
@@ -149,6 +197,18 @@ fn to_disk(address: Address, body: [u8], page_size: PageSize) -> List<u8> {
   stored
 }
 
+spec fn is_intact(address: Address, stored: [u8]) -> Bool {
+  stored.size >= 4 and little_endian(stored[..4]) == checksum(address, stored[4..])
+}
+
+// A body reads back from the page that it's written as.
+pub proof fn reads_back(address: Address, body: [u8], page_size: PageSize) {
+  require body.size <= page_size - page_header_size
+  claim if to_disk(address, body, page_size) returns stored {
+    stored.size == page_size and from_disk(address, stored) == body
+  }
+}
+
 fn from_disk(address: Address, stored: [u8]) -> [u8]? {
   if try stored.le32(0) != checksum(address, stored[4..]) { return none }
   stored.slice(page_header_size, page_header_size + Int(try stored.le16(4)))
@@ -160,6 +220,17 @@ pub fn damaged_page(address: Address, problem: Str) -> Fault {
 
 // Returns the page's latest body.
 pub fn Pager.read(edit self, address: Address) -> List<u8> {
+  claim @has_only_read(old self)
+  claim if @is_steady { succeeds == (address.number <= @page_count(address.file)) }
+  claim if @is_steady and succeeds { @snapshot().body(address) == result }
+
+  // What comes from a file has the checksum of a page at that address.
+  claim if succeeds {
+    every io.File.read_exact(_, _, _) returned found {
+      found is some(stored) and is_intact(address, stored)
+    }
+  }
+
   // The page is counted, and no other is.
   claim every other: Address {
     @reads.has(other) == (other == address or (old @reads).has(other))
@@ -178,17 +249,26 @@ pub fn Pager.read(edit self, address: Address) -> List<u8> {
   }
 
   _ = @reads.add(address)
+  if address.number > @page_count(address.file) { fail damaged_page(address, "is missing") }
   if @staged.get(address) is some(body) { return body }
   if @logged.get(address) is some(body) { return body }
 
+  was_steady = replace(edit @is_steady, proof_only(false))
   stored = @files[Int(address.file)].read_exact(@offset(address), @header.page_size)
     else fail damaged_page(address, "is missing")
-  copy (from_disk(address, stored) else fail damaged_page(address, "has a wrong checksum"))
+  body = from_disk(address, stored) else fail damaged_page(address, "has a wrong checksum")
+  @is_steady = proof_only(was_steady and @on_disk.get(address) == body)
+  copy body
 }
 
 // Changes a page, or adds the one after the last. Nothing is saved until `commit`.
 pub fn Pager.write(edit self, address: Address, take body: List<u8>) {
   require body.size <= @space(), address.number - 1 <= @page_count(address.file)
+  claim @follows(old self)
+  claim every other: Address {
+    @snapshot().body(other)
+      == if other == address { some(old body) } else { (old self).snapshot().body(other) }
+  }
 
   @count_page(address)
   @staged[address] = body
