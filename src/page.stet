@@ -38,7 +38,16 @@ pub fn Page.room(self, space: Space) -> Int {
   if @segments.all(segment => segment.is_whole()) { space - @used() } else { 0 }
 }
 
+pub spec fn segment_of(segments: [Segment], project: ProjectId) -> Segment? {
+  claim if result is some(found) { found.project == project and segments.has(found) }
+  claim (result is none) == every segment in segments { segment.project != project }
+
+  segments.first_where(segment => segment.project == project)
+}
+
 pub fn Page.segment(self, project: ProjectId) -> read Segment? {
+  claim result == segment_of(@segments, project)
+
   @segments.first_where(segment => segment.project == project)
 }
 

@@ -2,12 +2,14 @@
 //
 // The directory has each project's first page, or 0 once it's removed. The space map has each
 // page's room. Both change in the same commit as the rows do.
+part layout, proofs/store
+
 import io
 import ./division
 import ./first_fit { FirstFit }
 import ./page { Page, PageNumber, ProjectId, Segment }
 import ./page_list
-import ./pager { Fault, Pager }
+import ./pager { Fault, Pager, Snapshot }
 import ./project { Project }
 import ./redo { Address }
 import ./rows
@@ -16,6 +18,12 @@ pub program_only type Store {
   pub readonly pages: Pager,
   // The space map, once something has needed to search it.
   search: FirstFit? = none,
+}
+
+pub spec fn Store.now(self) -> Snapshot { @pages.snapshot() }
+
+pub spec fn Store.has_only_read(self, earlier: Store) -> Bool {
+  @pages.has_only_read(earlier.pages) and identical(@search, earlier.search)
 }
 
 // A project that's no longer on just the pages that it was.
@@ -39,6 +47,15 @@ pub fn Store.last_project(edit self) -> u32 { u32(page_list.size(edit @pages, :d
 fn rows_page(number: PageNumber) -> Address { Address { file: :rows, number } }
 
 pub fn Store.read_page(edit self, number: PageNumber) -> Page {
+  claim @has_only_read(old self)
+  claim if succeeds and @pages.is_steady { number <= @now().page_count(:rows) }
+  claim if @pages.is_steady {
+    every id: ProjectId {
+      segment_on(@now(), number, id)
+        == if succeeds { page.segment_of(result.segments, id) } else { none }
+    }
+  }
+
   page.decode(@pages.read(rows_page(number)))
     else fail pager.damaged_page(rows_page(number), "can't be decoded")
 }
@@ -70,11 +87,31 @@ fn Store.find_room(edit self, needed: Int) -> PageNumber {
   number
 }
 
+spec fn are_placed(pages: Snapshot, id: ProjectId, found: [Placed], chain: [PageNumber]) -> Bool {
+  found.size == chain.size and every part, placed in found {
+    placed.page == chain[part] and segment_on(pages, placed.page, id) == placed.segment
+  }
+}
+
 // Returns the project's segments in order, or none of them if there's no such project.
 pub fn Store.segments(edit self, id: ProjectId) -> List<Placed> {
+  spec before = (old self).now()
+  spec chain = chain_of(before, id)
+  claim @has_only_read(old self)
+  claim if @pages.is_steady and is_chain(before, id, chain) {
+    succeeds and are_placed(before, id, result, chain)
+  }
+
   first = page_list.get(edit @pages, :directory, id) else return []
   var found = List<Placed>(), next = PageNumber.of(first)
   while next is some(number) {
+    invariant @has_only_read(old self)
+    invariant if @pages.is_steady and is_chain(before, id, chain) {
+      found.size <= chain.size
+        and next == chain.get(found.size)
+        and are_placed(before, id, found, chain[..found.size])
+    }
+
     contents = @read_page(number)
     if contents.segment(id) is some(segment) and segment.part == found.size {
       next = segment.next
@@ -88,15 +125,47 @@ pub fn Store.segments(edit self, id: ProjectId) -> List<Placed> {
 }
 
 pub fn Store.pages_of(edit self, id: ProjectId) -> List<PageNumber> {
+  spec before = (old self).now()
+  claim @has_only_read(old self)
+  claim if @pages.is_steady and is_sound(before) { succeeds and result == chain_of(before, id) }
+
+  proof if is_sound(before) { has_a_home(before, id) }
   @segments(id).map(placed => placed.page)
 }
 
 pub fn Store.fetch(edit self, id: ProjectId) -> Project? {
+  spec before = (old self).now()
+  spec pieces = pieces_of(before, id)
+  claim @has_only_read(old self)
+
+  // It finds the project whose bytes those pages have, or none if there are no such pages.
+  claim if @pages.is_steady and is_sound(before) and pieces.is_empty() {
+    succeeds and result is none
+  }
+
+  claim if @pages.is_steady and is_sound(before) {
+    every project: Project {
+      if joined_end_to_end(pieces) == rows.encoding(project) { succeeds and result == project }
+    }
+  }
+
+  proof if is_sound(before) {
+    has_a_home(before, id)
+    is_the_chain(before, id, chain_of(before, id))
+  }
+
   segments = @segments(id)
   if segments.is_empty() { return none }
 
   var stored = List<u8>()
-  for placed in segments { stored.extend(placed.segment.rows) }
+  for part, placed in segments {
+    invariant if @pages.is_steady and is_sound(before) {
+      stored == joined_end_to_end(pieces[..part])
+    }
+
+    stored.extend(placed.segment.rows)
+  }
+
   rows.decode(stored) else fail Fault.damaged("the rows of project {id} can't be decoded")
 }
 

@@ -1,0 +1,73 @@
+// What a store's pages hold, in the words that its claims use. None of this is compiled.
+part of store
+
+// The rows that a project has on a page.
+spec fn segment_on(pages: Snapshot, number: PageNumber, id: ProjectId) -> Segment? {
+  opaque
+  body = try pages.body(Address { file: :rows, number })
+  page.segment_of(try page.segments_in(body), id)
+}
+
+spec fn first_page(pages: Snapshot, id: ProjectId) -> PageNumber? {
+  PageNumber.of(page_list.entry(pages, :directory, id) else 0)
+}
+
+// The directory leads to the first of these pages, and each has its part and leads to the next.
+spec fn is_chain(pages: Snapshot, id: ProjectId, chain: [PageNumber]) -> Bool {
+  first_page(pages, id) == chain.first() and every part, number in chain {
+    segment_on(pages, number, id) is some(segment)
+      and segment.part == part
+      and segment.next == chain.get(part + 1)
+  }
+}
+
+spec fn chain_from(
+  pages: Snapshot,
+  id: ProjectId,
+  next: PageNumber?,
+  part: Int,
+) -> List<PageNumber> {
+  decreases (1 << 32) - part
+
+  number = next else return []
+  segment = segment_on(pages, number, id) else return []
+  if segment.part != part { return [] }
+  [number] + chain_from(pages, id, segment.next, part + 1)
+}
+
+// The pages that the directory leads to. A project that doesn't exist has none.
+spec fn chain_of(pages: Snapshot, id: ProjectId) -> List<PageNumber> {
+  opaque
+  chain_from(pages, id, first_page(pages, id), 0)
+}
+
+// The project's bytes on each of those pages.
+pub spec fn pieces_of(pages: Snapshot, id: ProjectId) -> List<List<u8>> {
+  opaque
+  chain_of(pages, id).map(number => segment_on(pages, number, id)?.rows else [])
+}
+
+// The project is on these pages, and no other page has a copy of any of it.
+spec fn lives_on(pages: Snapshot, id: ProjectId, chain: [PageNumber]) -> Bool {
+  is_chain(pages, id, chain)
+    and every number: PageNumber { segment_on(pages, number, id) is none or chain.has(number) }
+}
+
+// A divided project has its pages to itself.
+spec fn shares_only_whole(pages: Snapshot) -> Bool {
+  every number: PageNumber {
+    every id: ProjectId {
+      every other: ProjectId {
+        if segment_on(pages, number, id) is some(segment) and other != id {
+          segment.is_whole() or segment_on(pages, number, other) is none
+        }
+      }
+    }
+  }
+}
+
+// Each project is just where the directory leads, with no part missing and none left elsewhere.
+pub spec fn is_sound(pages: Snapshot) -> Bool {
+  opaque
+  shares_only_whole(pages) and every id: ProjectId { lives_on(pages, id, chain_of(pages, id)) }
+}
