@@ -71,3 +71,65 @@ pub spec fn is_sound(pages: Snapshot) -> Bool {
   opaque
   shares_only_whole(pages) and every id: ProjectId { lives_on(pages, id, chain_of(pages, id)) }
 }
+
+spec fn has_same_rows(after: Snapshot, before: Snapshot) -> Bool {
+  every number: PageNumber {
+    every id: ProjectId {
+      segment_on(after, number, id) == segment_on(before, number, id)
+    }
+  }
+}
+
+spec fn has_same_directory(after: Snapshot, before: Snapshot) -> Bool {
+  every id: ProjectId { first_page(after, id) == first_page(before, id) }
+}
+
+// The directory leads to `first` for this project, and where it did for the others.
+spec fn is_redirected(
+  after: Snapshot,
+  before: Snapshot,
+  id: ProjectId,
+  first: PageNumber?,
+) -> Bool {
+  every other: ProjectId {
+    first_page(after, other) == if other == id { first } else { first_page(before, other) }
+  }
+}
+
+// The project's rows are gone from these pages, and nothing else has changed.
+spec fn is_vacated(
+  after: Snapshot,
+  before: Snapshot,
+  id: ProjectId,
+  numbers: [PageNumber],
+) -> Bool {
+  has_same_directory(after, before) and every number: PageNumber {
+    every other: ProjectId {
+      segment_on(after, number, other)
+        == if other == id and numbers.has(number) {
+          none
+        } else {
+          segment_on(before, number, other)
+        }
+    }
+  }
+}
+
+// The segment has been put on this page, which had only whole projects, and the directory leads
+// there.
+spec fn is_lodged(after: Snapshot, before: Snapshot, segment: Segment, home: PageNumber) -> Bool {
+  is_redirected(after, before, segment.project, home)
+    and (every id: ProjectId {
+      if segment_on(before, home, id) is some(other) { other.is_whole() }
+    })
+    and every number: PageNumber {
+      every id: ProjectId {
+        segment_on(after, number, id)
+          == if id == segment.project and number == home {
+            some(segment)
+          } else {
+            segment_on(before, number, id)
+          }
+      }
+    }
+}

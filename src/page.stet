@@ -53,6 +53,10 @@ pub fn Page.segment(self, project: ProjectId) -> read Segment? {
 
 pub fn Page.remove(edit self, project: ProjectId) {
   claim @segments == (old @segments).filter(segment => segment.project != project)
+  claim every other: ProjectId {
+    segment_of(@segments, other)
+      == if other == project { none } else { segment_of(old @segments, other) }
+  }
 
   @segments.retain(segment => segment.project != project)
 }
@@ -95,6 +99,16 @@ pub fn Page.put(edit self, take segment: Segment, space: Space) -> Segment? {
     wanted,
     if result is some(leaver) { @segments + [leaver] } else { @segments },
   )
+
+  // The same, by project.
+  claim every id: ProjectId {
+    due = if id == old segment.project { some(old segment) } else { segment_of(old @segments, id) }
+    if result is some(leaver) and leaver.project == id {
+      due == leaver and segment_of(@segments, id) is none
+    } else {
+      segment_of(@segments, id) == due
+    }
+  }
 
   @remove(segment.project)
   @segments.push(segment)

@@ -26,6 +26,17 @@ pub spec fn Store.has_only_read(self, earlier: Store) -> Bool {
   @pages.has_only_read(earlier.pages) and identical(@search, earlier.search)
 }
 
+// Whether the search for room will pass over this page.
+spec fn Store.is_reserved(self, number: PageNumber) -> Bool {
+  number <= @now().page_count(:rows) and @search is some(search) and search.room(number - 1) == 0
+}
+
+spec fn Store.keeps_reservations(self, earlier: Store, except_for: PageNumber?) -> Bool {
+  every number: PageNumber {
+    if earlier.is_reserved(number) { number == except_for or @is_reserved(number) }
+  }
+}
+
 // A project that's no longer on just the pages that it was.
 pub data Move { project: ProjectId, from: List<PageNumber>, to: List<PageNumber> }
 
@@ -61,6 +72,22 @@ pub fn Store.read_page(edit self, number: PageNumber) -> Page {
 }
 
 fn Store.write_page(edit self, number: PageNumber, contents: Page) {
+  spec before = (old self).now()
+  claim @pages.follows(old @pages)
+  claim @keeps_reservations(old self, number) and (@search is none) == (old @search is none)
+  claim if succeeds and @pages.is_steady {
+    has_same_directory(@now(), before) and every other: PageNumber {
+      every id: ProjectId {
+        segment_on(@now(), other, id)
+          == if other == number {
+            page.segment_of(contents.segments, id)
+          } else {
+            segment_on(before, other, id)
+          }
+      }
+    }
+  }
+
   body = contents.encode()
 
   // An edit to a divided project often leaves most of its pages alone, and those aren't logged.
@@ -73,12 +100,38 @@ fn Store.write_page(edit self, number: PageNumber, contents: Page) {
 pub fn Store.rooms(edit self) -> List<u32> { page_list.entries(edit @pages, :space) }
 
 fn Store.set_room(edit self, number: PageNumber, room: u32) {
+  spec before = (old self).now()
+  claim @pages.follows(old @pages)
+  claim @keeps_reservations(old self, number) and (@search is none) == (old @search is none)
+  claim if succeeds and @search is some(search) { search.room(number - 1) == room }
+  claim has_same_rows(@now(), before) and has_same_directory(@now(), before)
+
   page_list.set(edit @pages, :space, number, room)
   if edit @search is some(search) { search.set(number - 1, room) }
 }
 
+fn Store.set_first_page(edit self, id: ProjectId, first: PageNumber?) {
+  spec before = (old self).now()
+  claim @pages.follows(old @pages) and has_same_rows(@now(), before)
+  claim if succeeds and @pages.is_steady { is_redirected(@now(), before, id, first) }
+
+  page_list.set(edit @pages, :directory, id, first else 0)
+}
+
 // Returns the first page that has this much room, and adds an empty one if none does.
 fn Store.find_room(edit self, needed: Int) -> PageNumber {
+  spec before = (old self).now()
+  claim @pages.follows(old @pages)
+  claim if succeeds {
+    @search is not none
+      and not (old self).is_reserved(result)
+      and @keeps_reservations(old self, none)
+  }
+
+  claim if succeeds and @pages.is_steady {
+    has_same_rows(@now(), before) and has_same_directory(@now(), before)
+  }
+
   if @search is none { @search = FirstFit(@rooms()) }
   if @search is some(search) and search.find(needed) is some(index) { return PageNumber(index + 1) }
 
@@ -170,7 +223,14 @@ pub fn Store.fetch(edit self, id: ProjectId) -> Project? {
 }
 
 fn Store.vacate(edit self, id: ProjectId, numbers: [PageNumber]) {
-  for number in numbers {
+  spec before = (old self).now()
+  claim @pages.follows(old @pages)
+  claim if succeeds and @pages.is_steady { is_vacated(@now(), before, id, numbers) }
+
+  for done, number in numbers {
+    invariant @pages.follows(old @pages)
+    invariant if @pages.is_steady { is_vacated(@now(), before, id, numbers[..done]) }
+
     var contents = @read_page(number)
     contents.remove(id)
     @write_page(number, contents)
@@ -179,6 +239,11 @@ fn Store.vacate(edit self, id: ProjectId, numbers: [PageNumber]) {
 
 // Puts a whole project that has no page on one where it has room to grow.
 fn Store.lodge(edit self, take segment: Segment) -> PageNumber {
+  claim @pages.follows(old @pages)
+  claim if succeeds and @pages.is_steady {
+    is_lodged(@now(), (old self).now(), old segment, result)
+  }
+
   space = @pages.space()
   number = @find_room(min(segment.size() + page.headroom(space), space))
   var contents = @read_page(number)
@@ -186,7 +251,7 @@ fn Store.lodge(edit self, take segment: Segment) -> PageNumber {
     fail pager.damaged_page(rows_page(number), "has less room than the space map says")
   }
 
-  page_list.set(edit @pages, :directory, segment.project, number)
+  @set_first_page(segment.project, number)
 
   // allow(slow-guard): it only adds up the segments of one page
   if contents.put(segment, space) is not none { panic("the page had room") }
@@ -244,7 +309,7 @@ fn Store.save_divided(
     }))
   }
 
-  page_list.set(edit @pages, :directory, id, to[0])
+  @set_first_page(id, to[0])
   if from.is_empty() or from == to { [] } else { [Move { project: id, from, to }] }
 }
 
@@ -264,5 +329,5 @@ pub fn Store.save(edit self, id: ProjectId, project: Project) -> List<Move> {
 // Removes a project's rows, if it has any. Its number isn't used again.
 pub fn Store.remove(edit self, id: ProjectId) {
   @vacate(id, @pages_of(id))
-  page_list.set(edit @pages, :directory, id, 0)
+  @set_first_page(id, none)
 }
