@@ -133,3 +133,20 @@ spec fn is_lodged(after: Snapshot, before: Snapshot, segment: Segment, home: Pag
       }
     }
 }
+
+// The store is sound, this project has these pieces, and every other has just those that it had.
+pub spec fn is_replaced(
+  after: Snapshot,
+  before: Snapshot,
+  id: ProjectId,
+  pieces: [List<u8>],
+) -> Bool {
+  is_sound(after) and pieces_of(after, id) == pieces and every other: ProjectId {
+    other == id or pieces_of(after, other) == pieces_of(before, other)
+  }
+}
+
+// The store is sound, and these are the project's pages.
+spec fn is_found_on(pages: Snapshot, id: ProjectId, chain: [PageNumber]) -> Bool {
+  is_sound(pages) and chain == chain_of(pages, id)
+}

@@ -261,9 +261,19 @@ fn Store.lodge(edit self, take segment: Segment) -> PageNumber {
 
 // Saves a project that fits on one page. It stays on its first page, unless it's chosen to leave.
 fn Store.save_whole(edit self, take segment: Segment, from: [PageNumber]) -> List<Move> {
+  spec before = (old self).now()
+  spec saved = old segment
+  spec is_valid = is_found_on(before, saved.project, from) and saved.is_whole()
+  claim @pages.follows(old @pages)
+  claim if succeeds and @pages.is_steady and is_valid {
+    is_replaced(@now(), before, saved.project, [saved.rows])
+  }
+
   id = segment.project
+  proof if is_valid { has_a_home(before, id) }
   home = from.first() else {
-    _ = @lodge(segment)
+    _lodging = @lodge(segment)
+    proof if @pages.is_steady and is_valid { arrives(@now(), before, saved, _lodging) }
     return []
   }
 
@@ -273,10 +283,20 @@ fn Store.save_whole(edit self, take segment: Segment, from: [PageNumber]) -> Lis
   // allow(slow-guard): it only adds up the segments of one page
   leaver = contents.put(segment, @pages.space())
   @write_page(home, contents)
+  spec between = @now()
+  prove if @pages.is_steady and is_valid { is_put(between, before, saved, home, leaver) }
   if take leaver is some(moved) {
-    return [Move { project: moved.project, from: [home], to: [@lodge(moved)] }]
+    spec left = moved
+    project = moved.project
+    to = @lodge(moved)
+    proof if @pages.is_steady and is_valid {
+      evicts(@now(), between, before, saved, home, left, to)
+    }
+
+    return [Move { project, from: [home], to: [to] }]
   }
 
+  proof if @pages.is_steady and is_valid { stays(@now(), before, saved, home) }
   if from.size > 1 { [Move { project: id, from, to: [home] }] } else { [] }
 }
 
@@ -328,6 +348,16 @@ pub fn Store.save(edit self, id: ProjectId, project: Project) -> List<Move> {
 
 // Removes a project's rows, if it has any. Its number isn't used again.
 pub fn Store.remove(edit self, id: ProjectId) {
+  spec before = (old self).now()
+  claim @pages.follows(old @pages)
+  claim if succeeds and @pages.is_steady and is_sound(before) {
+    is_replaced(@now(), before, id, [])
+  }
+
   @vacate(id, @pages_of(id))
   @set_first_page(id, none)
+  proof if @pages.is_steady and is_sound(before) {
+    has_a_home(before, id)
+    replaces(@now(), before, id, [], [])
+  }
 }

@@ -28,3 +28,162 @@ proof fn has_a_home(pages: Snapshot, id: ProjectId) {
 
   unfold is_sound(pages)
 }
+
+spec fn is_untouched(after: Snapshot, before: Snapshot, id: ProjectId) -> Bool {
+  first_page(after, id) == first_page(before, id) and every number: PageNumber {
+    segment_on(after, number, id) == segment_on(before, number, id)
+  }
+}
+
+// The project has the pieces that it had, though they may have moved.
+spec fn is_kept(after: Snapshot, before: Snapshot, id: ProjectId) -> Bool {
+  opaque
+  lives_on(after, id, chain_of(after, id)) and pieces_of(after, id) == pieces_of(before, id)
+}
+
+proof fn untouched_is_kept(after: Snapshot, before: Snapshot, id: ProjectId) {
+  require is_sound(before), is_untouched(after, before, id)
+  claim is_kept(after, before, id)
+
+  has_a_home(before, id)
+  is_the_chain(before, id, chain_of(before, id))
+  is_the_chain(after, id, chain_of(before, id))
+}
+
+// A whole project's page is its only one.
+proof fn whole_has_one_page(pages: Snapshot, id: ProjectId, home: PageNumber) {
+  require is_sound(pages), segment_on(pages, home, id) is some(segment) and segment.is_whole()
+  claim lives_on(pages, id, [home])
+
+  has_a_home(pages, id)
+  prove chain_of(pages, id) == [home]
+}
+
+proof fn moved_is_kept(
+  after: Snapshot,
+  before: Snapshot,
+  id: ProjectId,
+  from: PageNumber,
+  to: PageNumber,
+) {
+  require lives_on(before, id, [from]), lives_on(after, id, [to])
+  require segment_on(after, to, id) == segment_on(before, from, id)
+  claim is_kept(after, before, id)
+
+  is_the_chain(before, id, [from])
+  is_the_chain(after, id, [to])
+}
+
+// What a save has to show of its own project and of the others.
+proof fn replaces(
+  after: Snapshot,
+  before: Snapshot,
+  id: ProjectId,
+  chain: [PageNumber],
+  pieces: [List<u8>],
+) {
+  require is_sound(before),
+    shares_only_whole(after),
+    lives_on(after, id, chain),
+    chain.size == pieces.size
+  require every part, number in chain { segment_on(after, number, id)?.rows == pieces[part] }
+  require every other: ProjectId {
+    other == id or is_untouched(after, before, other) or is_kept(after, before, other)
+  }
+
+  claim is_replaced(after, before, id, pieces)
+
+  is_the_chain(after, id, chain)
+  prove every other: ProjectId { other == id or is_kept(after, before, other) } by {
+    untouched_is_kept(after, before, other)
+  }
+
+  prove every other: ProjectId {
+    other == id
+      or (lives_on(after, other, chain_of(after, other))
+        and pieces_of(after, other) == pieces_of(before, other))
+  } by {
+    unfold is_kept(after, before, other)
+  }
+
+  unfold is_sound(after)
+}
+
+// The segment has taken the place of all of its project's rows, and then `leaver` has left the
+// page.
+spec fn is_put(
+  after: Snapshot,
+  before: Snapshot,
+  segment: Segment,
+  home: PageNumber,
+  leaver: Segment?,
+) -> Bool {
+  has_same_directory(after, before) and every number: PageNumber {
+    every id: ProjectId {
+      segment_on(after, number, id)
+        == if number == home and id == leaver?.project {
+          none
+        } else if id != segment.project {
+          segment_on(before, number, id)
+        } else if number == home {
+          some(segment)
+        } else {
+          none
+        }
+    }
+  }
+}
+
+proof fn arrives(after: Snapshot, before: Snapshot, segment: Segment, home: PageNumber) {
+  require is_found_on(before, segment.project, []),
+    segment.is_whole(),
+    is_lodged(after, before, segment, home)
+  claim is_replaced(after, before, segment.project, [segment.rows])
+
+  has_a_home(before, segment.project)
+  replaces(after, before, segment.project, [home], [segment.rows])
+}
+
+proof fn stays(after: Snapshot, before: Snapshot, segment: Segment, home: PageNumber) {
+  require is_sound(before), chain_of(before, segment.project).first() == home, segment.is_whole()
+  require is_put(after, before, segment, home, none)
+  claim is_replaced(after, before, segment.project, [segment.rows])
+
+  has_a_home(before, segment.project)
+  prove segment_on(before, home, segment.project) is not none
+  replaces(after, before, segment.project, [home], [segment.rows])
+}
+
+proof fn evicts(
+  after: Snapshot,
+  between: Snapshot,
+  before: Snapshot,
+  segment: Segment,
+  home: PageNumber,
+  leaver: Segment,
+  to: PageNumber,
+) {
+  require is_sound(before), chain_of(before, segment.project).first() == home, segment.is_whole()
+  require leaver
+    == if leaver.project == segment.project {
+      some(segment)
+    } else {
+      segment_on(before, home, leaver.project)
+    }
+
+  require is_put(between, before, segment, home, leaver), is_lodged(after, between, leaver, to)
+  claim is_replaced(after, before, segment.project, [segment.rows])
+
+  has_a_home(before, segment.project)
+  prove segment_on(before, home, segment.project) is not none
+  prove leaver.is_whole()
+  prove shares_only_whole(between)
+  prove shares_only_whole(after)
+  if leaver.project == segment.project {
+    replaces(after, before, segment.project, [to], [segment.rows])
+  } else {
+    whole_has_one_page(before, leaver.project, home)
+    moved_is_kept(after, before, leaver.project, home, to)
+    replaces(after, before, segment.project, [home], [segment.rows])
+  }
+}
