@@ -150,3 +150,23 @@ pub spec fn is_replaced(
 spec fn is_found_on(pages: Snapshot, id: ProjectId, chain: [PageNumber]) -> Bool {
   is_sound(pages) and chain == chain_of(pages, id)
 }
+
+// The project's pages have its bytes in order, and are divided by the rules.
+pub spec fn is_laid_out(pages: Snapshot, id: ProjectId, project: Project) -> Bool {
+  is_divided_fairly(pieces_of(pages, id), project, pages.space - page.segment_header_size)
+}
+
+spec fn is_divided_fairly(pieces: [List<u8>], project: Project, capacity: Int) -> Bool {
+  opaque
+  joined_end_to_end(pieces) == rows.encoding(project)
+    // A project that's small enough for one page is on one page.
+    and (pieces.size == 1) == (rows.encoding(project).size <= capacity)
+    // No page ends inside a design that would fit on one.
+    and every count in 0..=pieces.size {
+      cut = joined_end_to_end(pieces[..count]).size
+      every at in 0..project.designs.size {
+        (start, end) = (rows.design_start(project, at), rows.design_start(project, at + 1))
+        end - start > capacity or not (start < cut < end)
+      }
+    }
+}

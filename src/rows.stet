@@ -49,6 +49,13 @@ pub spec fn encoding(project: Project) -> List<u8> {
   bytes_of(project.header, project.designs)
 }
 
+// Where the design at this index begins in those bytes, or past the last one, where they end.
+pub spec fn design_start(project: Project, at: Int) -> Int {
+  require 0 <= at <= project.designs.size
+
+  bytes_of(project.header, project.designs[..at]).size
+}
+
 fn Encoded.add(edit self, row: Row) {
   bytes.encode_to(row, edit @bytes)
   @row_bounds.push(@bytes.size)
@@ -60,8 +67,8 @@ pub fn encode(project: Project) -> Encoded {
 
   // The design bounds are just where the designs begin and end.
   claim result.design_bounds.size == project.designs.size + 2
-  claim every count in 0..=project.designs.size {
-    result.design_bounds[count + 1] == bytes_of(project.header, project.designs[..count]).size
+  claim every at in 0..=project.designs.size {
+    result.design_bounds[at + 1] == design_start(project, at)
   }
 
   var encoded = Encoded { bytes: [], design_bounds: [0], row_bounds: [0] }
@@ -70,9 +77,7 @@ pub fn encode(project: Project) -> Encoded {
   for done, design in project.designs {
     invariant encoded.bytes == bytes_of(project.header, project.designs[..done])
     invariant encoded.has_nested_bounds() and encoded.design_bounds.size == done + 2
-    invariant every count in 0..=done {
-      encoded.design_bounds[count + 1] == bytes_of(project.header, project.designs[..count]).size
-    }
+    invariant every at in 0..=done { encoded.design_bounds[at + 1] == design_start(project, at) }
 
     encoded.add(:design(design.id, design.title))
     spec before = encoded

@@ -307,10 +307,29 @@ fn Store.save_divided(
   pieces: [List<u8>],
   from: [PageNumber],
 ) -> List<Move> {
+  spec before = (old self).now()
+  spec is_valid = is_found_on(before, id, from)
+  claim @pages.follows(old @pages)
+  claim if succeeds and @pages.is_steady and is_valid { is_replaced(@now(), before, id, pieces) }
+
+  proof if is_valid { has_a_home(before, id) }
   is_sharing = from is [home] and @read_page(home).segments.size > 1
   var to = copy from.first_items(if is_sharing { 0 } else { pieces.size })
   @vacate(id, from[to.size..])
+  proof if @pages.is_steady and is_valid { sets_aside(@now(), before, id, from, to.size) }
   while to.size < pieces.size {
+    invariant @pages.follows(old @pages) and to.size <= pieces.size
+    invariant if @pages.is_steady and is_valid {
+      is_set_aside(@now(), id, to) and has_same_neighbors(@now(), before, id)
+    }
+
+    // So no page is taken twice: each is either not empty, or won't be found again.
+    invariant if @pages.is_steady and is_valid {
+      every taken in to {
+        segment_on(@now(), taken, id) is not none or @is_reserved(taken)
+      }
+    }
+
     number = @find_room(@pages.space())
     if not @read_page(number).segments.is_empty() {
       fail pager.damaged_page(rows_page(number), "has less room than the space map says")
@@ -321,6 +340,13 @@ fn Store.save_divided(
   }
 
   for part, piece in pieces {
+    invariant @pages.follows(old @pages)
+    invariant if @pages.is_steady and is_valid {
+      is_set_aside(@now(), id, to)
+        and has_same_neighbors(@now(), before, id)
+        and has_pieces(@now(), id, to, pieces, part)
+    }
+
     @write_page(to[part], Page.of(Segment {
       project: id,
       part: u32(part),
@@ -330,15 +356,25 @@ fn Store.save_divided(
   }
 
   @set_first_page(id, to[0])
+  proof if @pages.is_steady and is_valid { spreads(@now(), before, id, to, pieces) }
   if from.is_empty() or from == to { [] } else { [Move { project: id, from, to }] }
 }
 
 // Replaces a project, or adds the one after the last. Returns the moves that this caused.
 pub fn Store.save(edit self, id: ProjectId, project: Project) -> List<Move> {
+  spec before = (old self).now()
+  claim @pages.follows(old @pages)
+
+  // Its pages hold just this project's bytes, and every other project has the pieces that it had.
+  claim if succeeds and @pages.is_steady and is_sound(before) {
+    is_replaced(@now(), before, id, pieces_of(@now(), id)) and is_laid_out(@now(), id, project)
+  }
+
   if not project.has_distinct_ids() { panic("an edit put a design or a cabinet in two places") }
 
   from = @pages_of(id)
   pieces = division.divide(rows.encode(project), @capacity())
+  prove is_divided_fairly(pieces, project, @capacity())
   if pieces is [whole] {
     @save_whole(Segment { project: id, rows: whole }, from)
   } else {

@@ -187,3 +187,75 @@ proof fn evicts(
     replaces(after, before, segment.project, [home], [segment.rows])
   }
 }
+
+// These are all of the project's pages, each once, and no other project is on any of them.
+spec fn is_set_aside(pages: Snapshot, id: ProjectId, numbers: [PageNumber]) -> Bool {
+  (every j in 0..numbers.size {
+    every i in 0..j { numbers[i] != numbers[j] }
+  })
+    and (every number in numbers {
+      every other: ProjectId { other == id or segment_on(pages, number, other) is none }
+    })
+    and every number: PageNumber { segment_on(pages, number, id) is none or numbers.has(number) }
+}
+
+spec fn has_same_neighbors(after: Snapshot, before: Snapshot, id: ProjectId) -> Bool {
+  every other: ProjectId { other == id or is_untouched(after, before, other) }
+}
+
+// The first `count` of these pages have their pieces, and each leads to the next.
+spec fn has_pieces(
+  pages: Snapshot,
+  id: ProjectId,
+  numbers: [PageNumber],
+  pieces: [List<u8>],
+  count: Int,
+) -> Bool {
+  count <= numbers.size and count <= pieces.size and every part in 0..count {
+    segment_on(pages, numbers[part], id) is some(segment)
+      and segment.part == part
+      and segment.next == numbers.get(part + 1)
+      and segment.rows == pieces[part]
+  }
+}
+
+// A project can keep the first `count` of its pages, unless it has one that it shares.
+proof fn sets_aside(
+  after: Snapshot,
+  before: Snapshot,
+  id: ProjectId,
+  from: [PageNumber],
+  count: Int,
+) {
+  require is_found_on(before, id, from), 0 <= count <= from.size
+  require if count > 0 and from.size == 1 {
+    every other: ProjectId { other == id or segment_on(before, from[0], other) is none }
+  }
+
+  require is_vacated(after, before, id, from[count..])
+  claim is_set_aside(after, id, from[..count]) and has_same_neighbors(after, before, id)
+  claim every number in from[..count] { segment_on(after, number, id) is not none }
+
+  has_a_home(before, id)
+  prove every j in 0..from.size {
+    every i in 0..j { from[i] != from[j] }
+  }
+}
+
+proof fn spreads(
+  after: Snapshot,
+  before: Snapshot,
+  id: ProjectId,
+  to: [PageNumber],
+  pieces: [List<u8>],
+) {
+  require is_sound(before), has_same_neighbors(after, before, id), is_set_aside(after, id, to)
+  require to.size == pieces.size,
+    has_pieces(after, id, to, pieces, to.size),
+    first_page(after, id) == to.first()
+  claim is_replaced(after, before, id, pieces)
+
+  has_a_home(before, id)
+  prove shares_only_whole(after)
+  replaces(after, before, id, to, pieces)
+}
