@@ -2,7 +2,7 @@
 import cli
 import io
 import ./page { ProjectId }
-import ./pager { Fault }
+import ./pager { Fault, Snapshot }
 import ./project { Item, Line, Name, Note, Price, Project, Quantity, Refusal }
 import ./store { Move, Store }
 
@@ -78,6 +78,8 @@ pub program_only type Session {
   // The projects that have been edited, with none for a removed one. New ones are in number order.
   drafts: Map<ProjectId, Project?> = Map(),
 }
+  // No edit touches a page before the commit.
+  claim every pub method { @store.has_only_read(old @store) }
 
 pub fn begin(folder: Path) -> Session {
   var opened = store.open(folder, :writing)
@@ -183,9 +185,40 @@ fn Session.edit_cabinet(edit self, request: CabinetEdit) -> Text {
 // `warning` is why the log couldn't be tidied after the edits were saved.
 pub data Committed { moves: List<Move>, warning: io.Error? }
 
+// The store is sound, and has each draft that isn't still waiting. The others are as they were.
+spec fn has_drafts(
+  after: Snapshot,
+  before: Snapshot,
+  drafts: Map<ProjectId, Project?>,
+  waiting: SpecMap<ProjectId, Project?>,
+) -> Bool {
+  store.is_sound(after) and every id: ProjectId {
+    if drafts.get(id) is some(draft) and not waiting.has(id) {
+      store.holds(after, id, draft)
+    } else {
+      store.pieces_of(after, id) == store.pieces_of(before, id)
+    }
+  }
+}
+
 pub fn Session.commit(take self) -> Committed {
+  spec start = (old @store).now()
+
+  // What's committed is every edited project as it was drafted, and every other as it was.
+  claim if succeeds { Store.commit returned _ }
+  claim before Store.commit(saved) {
+    if saved.pages.is_steady and store.is_sound(start) {
+      has_drafts(saved.now(), start, old @drafts, SpecMap())
+    }
+  }
+
+  drafts = take @drafts
   var opened = take @store, moves = List<Move>()
-  for id, draft in @drafts {
+  for id, draft in drafts {
+    invariant if opened.pages.is_steady and store.is_sound(start) {
+      has_drafts(opened.now(), start, drafts, _rest)
+    }
+
     if draft is some(edited) { moves.append(opened.save(id, edited)) } else { opened.remove(id) }
   }
 

@@ -47,6 +47,12 @@ pub spec fn pieces_of(pages: Snapshot, id: ProjectId) -> List<List<u8>> {
   chain_of(pages, id).map(number => segment_on(pages, number, id)?.rows else [])
 }
 
+// Those pieces are this project's bytes, or for none, there aren't any.
+pub spec fn holds(pages: Snapshot, id: ProjectId, project: Project?) -> Bool {
+  stored = project else return pieces_of(pages, id).is_empty()
+  joined_end_to_end(pieces_of(pages, id)) == rows.encoding(stored)
+}
+
 // The project is on these pages, and no other page has a copy of any of it.
 spec fn lives_on(pages: Snapshot, id: ProjectId, chain: [PageNumber]) -> Bool {
   is_chain(pages, id, chain)
@@ -70,6 +76,17 @@ spec fn shares_only_whole(pages: Snapshot) -> Bool {
 pub spec fn is_sound(pages: Snapshot) -> Bool {
   opaque
   shares_only_whole(pages) and every id: ProjectId { lives_on(pages, id, chain_of(pages, id)) }
+}
+
+// A store starts out sound, and each save and removal claims to keep it so.
+pub proof fn empty_is_sound(pages: Snapshot) {
+  require pages.page_count(:rows) == 0, pages.page_count(:directory) == 0
+  claim is_sound(pages) and every id: ProjectId { holds(pages, id, none) }
+
+  prove every id: ProjectId { lives_on(pages, id, []) }
+  prove every id: ProjectId { chain_of(pages, id) == [] and pieces_of(pages, id) == [] } by {
+    is_the_chain(pages, id, [])
+  }
 }
 
 spec fn has_same_rows(after: Snapshot, before: Snapshot) -> Bool {
@@ -151,7 +168,7 @@ spec fn is_found_on(pages: Snapshot, id: ProjectId, chain: [PageNumber]) -> Bool
   is_sound(pages) and chain == chain_of(pages, id)
 }
 
-// The project's pages have its bytes in order, and are divided by the rules.
+// The project is divided between its pages by the rules.
 pub spec fn is_laid_out(pages: Snapshot, id: ProjectId, project: Project) -> Bool {
   is_divided_fairly(pieces_of(pages, id), project, pages.space - page.segment_header_size)
 }

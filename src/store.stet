@@ -191,14 +191,10 @@ pub fn Store.fetch(edit self, id: ProjectId) -> Project? {
   spec pieces = pieces_of(before, id)
   claim @has_only_read(old self)
 
-  // It finds the project whose bytes those pages have, or none if there are no such pages.
-  claim if @pages.is_steady and is_sound(before) and pieces.is_empty() {
-    succeeds and result is none
-  }
-
+  // It finds what the last save or removal left.
   claim if @pages.is_steady and is_sound(before) {
-    every project: Project {
-      if joined_end_to_end(pieces) == rows.encoding(project) { succeeds and result == project }
+    every expected: Project? {
+      if holds(before, id, expected) { succeeds and result == expected }
     }
   }
 
@@ -365,9 +361,11 @@ pub fn Store.save(edit self, id: ProjectId, project: Project) -> List<Move> {
   spec before = (old self).now()
   claim @pages.follows(old @pages)
 
-  // Its pages hold just this project's bytes, and every other project has the pieces that it had.
+  // Its pages hold just this project, and every other project has the pieces that it had.
   claim if succeeds and @pages.is_steady and is_sound(before) {
-    is_replaced(@now(), before, id, pieces_of(@now(), id)) and is_laid_out(@now(), id, project)
+    is_replaced(@now(), before, id, pieces_of(@now(), id))
+      and holds(@now(), id, project)
+      and is_laid_out(@now(), id, project)
   }
 
   if not project.has_distinct_ids() { panic("an edit put a design or a cabinet in two places") }
