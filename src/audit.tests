@@ -85,3 +85,18 @@ test "a wrong space map is found" {
     "the space map is wrong about page 2"
   )
 }
+
+test "a space map that's too long is found" {
+  expect check_after((edit pages) => page_list.set(edit pages, :space, 4, 506)) fails Fault.damaged(
+    "the space map has the wrong number of pages"
+  )
+}
+
+test "a divided project that shares a page is found" {
+  expect check_after((edit pages) => {
+    address = Address { file: :rows, number: 3 }
+    guest = Page.of(Segment { project: 3, rows: rows.encode(kitchen([])).bytes })
+    pages.write(address, pages.read(address) + guest.encode())
+    page_list.set(edit pages, :directory, 3, 3)
+  }) fails Fault.damaged("a divided project shares page 3")
+}

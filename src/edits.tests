@@ -30,6 +30,26 @@ test "last means the newest, and a removed number isn't used again" {
     and saved.designs[0].cabinets[0].item == Item { code: "B600", price: 189.50, quantity: 2 }
 }
 
+test "a set changes just the fields that it names, and can blank a note" {
+  pager.create("s", 512)
+  var session = begin("s")
+  for line in [
+    "project add Ada --note=Mill",
+    "design add 1 Oak",
+    "cabinet add 1 1 B600 189.50 --quantity=2 --note=left",
+    "cabinet set 1 1 --price=0",
+    "project set 1 --note=",
+  ] {
+    _ = session.run(line)
+  }
+
+  expect session.commit().warning is none
+  saved = fetch(1) else panic("it was added")
+  expect saved.header.customer == "Ada" and saved.header.note == ""
+  expect saved.designs[0].cabinets[0].item
+    == Item { code: "B600", price: 0, quantity: 2, note: "left" }
+}
+
 test "nothing is saved before the commit" {
   pager.create("s", 512)
   var session = begin("s")

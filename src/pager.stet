@@ -121,6 +121,11 @@ pub fn create(folder: Path, page_size: PageSize) {
 }
 
 pub fn open(folder: Path, access: Access) -> Pager {
+  // Recovery doesn't change a page file until the log that it's working from is durable.
+  claim before Pager.checkpoint(_) {
+    any io.save(path, _, durable) returned _ { path == log_path(folder) and durable }
+  }
+
   lock = io.lock("{folder}/", shared: access is :reading) catch io.Error { reason: :missing, .. } {
     fail Fault.no_store
   }

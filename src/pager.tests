@@ -85,6 +85,16 @@ test "a page that's changed, misplaced or cut off is reported" {
   expect bodies() fails Fault.damaged(_)
 }
 
+test "a good page from another file is reported" {
+  create("s", 512)
+  var pager = open("s", :writing)
+  for file in PageFile.all { pager.write(Address { file, number: 1 }, file.name.bytes) }
+  expect pager.commit() is none
+  checkpoint_now()
+  io.save("s/rows", io.read("s/{each("directory", "space")}"))
+  expect bodies() fails Fault.damaged("page 1 of rows has a wrong checksum")
+}
+
 test "a power cut during a commit or a checkpoint leaves all of the commit or none" {
   create("s", 512)
   fill(2, "old")
@@ -123,4 +133,20 @@ test "work after a failed write or sync survives a power cut" {
   found = bodies()
   Disk.restart(each(0..4))
   expect bodies() == found
+}
+
+test "a power cut while recovering from a failed sync leaves all of the commit or none" {
+  create("s", 512)
+  fill(2, "old")
+  checkpoint_now()
+
+  // The record reads back, though it never reached the disk.
+  Disk.syncs_before_failure = 1
+  expect fill(2, "new") fails Unconfirmed { .. }
+  Disk.syncs_before_failure = none
+
+  Disk.power_loss_after = each(0..20)
+  checkpoint_now() catch _ {}
+  Disk.restart(each(0..10))
+  expect bodies() == ["old", "old"] or bodies() == ["new", "new"]
 }

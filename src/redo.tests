@@ -57,6 +57,11 @@ test "an older log's records aren't taken for this one's" {
   expect parse(newer + sample().log[newer.size..]).images.is_empty()
 }
 
+test "a copy of an earlier record isn't replayed" {
+  Sample { log, record_ends, .. } = sample()
+  expect parse(log + log[begin(header).size..record_ends[0]]).images == parse(log).images
+}
+
 test "any bytes after the last seal are a torn write" (tail: List<u8>) {
   log = sample().log
   contents = parse(log + tail)

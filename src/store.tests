@@ -1,5 +1,7 @@
 import system { FakeDisk }
 import ./audit
+import ./project { Note }
+import ./redo { PageSize }
 import ./samples { kitchen }
 
 with Fs, Disk, FileInfo, FileControl = FakeDisk.new()
@@ -34,6 +36,30 @@ test "a row that's larger than a page is kept" {
   project.edit_cabinet(1, (edit item) => item.note = "é".repeat(2000))
   _ = store.save(1, project)
   expect store.fetch(1) == project
+}
+
+test "a project that fills a page exactly stays on one, and a byte more divides it" {
+  page_size = each(PageSize(512), 4096, 65_536)
+  pager.create("s", page_size)
+
+  // The headers of a page and a segment take 20 bytes.
+  var full = Project("Ada", Note("x".repeat(page_size - 100)))
+  shortfall = page_size - 20 - rows.encode(full).bytes.size
+  full.set_note(Note(full.header.note + "x".repeat(shortfall)))
+  expect rows.encode(full).bytes.size == page_size - 20
+  larger = Project("Ada", Note(full.header.note + "x"))
+
+  var writer = open("s", :writing)
+  _ = writer.save(1, full)
+  _ = writer.save(2, larger)
+  expect writer.commit() is none
+  var tidier = pager.open("s", :writing)
+  tidier.checkpoint()
+  _ = take tidier
+
+  var reader = open("s", :reading)
+  expect reader.pages_of(1) == [1] and reader.pages_of(2) == [2, 3]
+  expect reader.fetch(1) == full and reader.fetch(2) == larger
 }
 
 type Slot = Int where 0 <= it <= 5
