@@ -127,6 +127,27 @@ test "damage to the log's end is reported, and the old price isn't shown" with s
   })
 }
 
+// The first release wrote these, with pages in its files and a record in its log. The proofs would
+// still pass if a writer and its reader changed together, but then nobody's store would open.
+const old_store = embed "golden/"
+
+test "a store from the first release can be read and edited" with scenarios {
+  scenarios.run(main, autostart: false, () => {
+    for (name, contents) in old_store { write_file("s/{name}", contents) }
+    expect quotes("fetch 1") == """
+      project 1: Zoë King (Mill Lane)
+        design 1: Oak, total 375.00
+          1. cabinet 2: 1 x W300 at 75.00 (left hinge)
+          2. cabinet 1: 2 x B600 at 150.00
+      read 2 pages: directory 1, rows 1 (1 from the log)
+
+      """
+    expect quotes("fetch 3").starts_with("project 3: Cy ({"x".repeat(500)})\n")
+    expect quotes("project add Ed") == "added project 5\n"
+    expect quotes("check") == "ok: 4 projects, 1 design, 2 cabinets, 3 pages\n"
+  })
+}
+
 test "the largest prices add up exactly" with scenarios {
   with_store(() => {
     _ = quotes("cabinet set 1 1 --price 92233720368547758.07 --quantity 4294967295")
