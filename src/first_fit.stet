@@ -21,14 +21,7 @@ pub fn FirstFit.new(rooms: [u32]) -> FirstFit {
   while leaves < rooms.size { leaves *= 2 }
   var nodes = List.filled(2 * leaves, u32(0))
   nodes[leaves..leaves + rooms.size].copy_from(rooms)
-  spec filled = nodes
-  for node in reverse 1..leaves {
-    invariant nodes.size == 2 * leaves and nodes[leaves..] == filled[leaves..]
-    invariant every done in node..leaves { has_most_room(nodes, done) }
-
-    nodes[node] = max(nodes[2 * node], nodes[2 * node + 1])
-  }
-
+  for node in reverse 1..leaves { nodes[node] = max(nodes[2 * node], nodes[2 * node + 1]) }
   FirstFit { nodes }
 }
 
@@ -48,10 +41,7 @@ pub fn FirstFit.set(edit self, index: Size, room: u32) {
 
   var node = @leaves() + index
   @nodes[node] = room
-  spec changed = @nodes
   while node > 1 {
-    invariant 1 <= node < @nodes.size and @nodes.size == changed.size
-    invariant @nodes[@nodes.size / 2..] == changed[@nodes.size / 2..]
     invariant every other in 1..@nodes.size / 2 {
       other == node / 2 or has_most_room(@nodes, other)
     }

@@ -82,11 +82,6 @@ pub spec fn is_sound(pages: Snapshot) -> Bool {
 pub proof fn empty_is_sound(pages: Snapshot) {
   require pages.page_count(:rows) == 0, pages.page_count(:directory) == 0
   claim is_sound(pages) and every id: ProjectId { holds(pages, id, none) }
-
-  prove every id: ProjectId { lives_on(pages, id, []) }
-  prove every id: ProjectId { chain_of(pages, id) == [] and pieces_of(pages, id) == [] } by {
-    is_the_chain(pages, id, [])
-  }
 }
 
 spec fn has_same_rows(after: Snapshot, before: Snapshot) -> Bool {

@@ -171,7 +171,6 @@ pub fn Page.encode(self) -> List<u8> {
     body.put_le16(u16(segment.rows.size))
     body.extend(segment.rows)
     spec added = body[earlier.size..]
-    prove body == earlier + added
     prove first_segment(added) == segment
     prove parsed(added) == [segment]
     proof parses_joined(earlier, added)

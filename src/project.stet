@@ -190,10 +190,7 @@ pub fn Project.copy_design(edit self, id: Int, title: Name) -> Int {
   }
 
   var cabinets = copy @designs[@find_design(id)].cabinets
-  for at, edit cabinet in cabinets {
-    invariant @header.last_cabinet == old @header.last_cabinet + at
-    invariant every i in 0..at { cabinets[i].id == old @header.last_cabinet + i + 1 }
-
+  for edit cabinet in cabinets {
     @header.last_cabinet += 1
     cabinet.id = @header.last_cabinet
   }

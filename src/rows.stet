@@ -83,9 +83,6 @@ pub fn encode(project: Project) -> Encoded {
     spec before = encoded
     for line, cabinet in design.cabinets {
       invariant encoded.bytes == before.bytes + design.cabinets[..line].flat_map(cabinet_bytes)
-      invariant encoded.design_bounds == before.design_bounds
-      invariant rises_to(encoded.row_bounds, encoded.bytes.size)
-      invariant every bound in encoded.design_bounds { encoded.row_bounds.has(bound) }
 
       encoded.add(:cabinet(cabinet))
     }

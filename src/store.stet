@@ -158,7 +158,6 @@ pub fn Store.segments(edit self, id: ProjectId) -> List<Placed> {
   first = page_list.get(edit @pages, :directory, id) else return []
   var found = List<Placed>(), next = PageNumber.of(first)
   while next is some(number) {
-    invariant @has_only_read(old self)
     invariant if @pages.is_steady and is_chain(before, id, chain) {
       found.size <= chain.size
         and next == chain.get(found.size)
@@ -182,7 +181,6 @@ pub fn Store.pages_of(edit self, id: ProjectId) -> List<PageNumber> {
   claim @has_only_read(old self)
   claim if @pages.is_steady and is_sound(before) { succeeds and result == chain_of(before, id) }
 
-  proof if is_sound(before) { has_a_home(before, id) }
   @segments(id).map(placed => placed.page)
 }
 
@@ -198,10 +196,7 @@ pub fn Store.fetch(edit self, id: ProjectId) -> Project? {
     }
   }
 
-  proof if is_sound(before) {
-    has_a_home(before, id)
-    is_the_chain(before, id, chain_of(before, id))
-  }
+  proof if is_sound(before) { has_a_home(before, id) }
 
   segments = @segments(id)
   if segments.is_empty() { return none }
@@ -224,7 +219,6 @@ fn Store.vacate(edit self, id: ProjectId, numbers: [PageNumber]) {
   claim if succeeds and @pages.is_steady { is_vacated(@now(), before, id, numbers) }
 
   for done, number in numbers {
-    invariant @pages.follows(old @pages)
     invariant if @pages.is_steady { is_vacated(@now(), before, id, numbers[..done]) }
 
     var contents = @read_page(number)
@@ -312,7 +306,6 @@ fn Store.save_divided(
   is_sharing = from is [home] and @read_page(home).segments.size > 1
   var to = copy from.first_items(if is_sharing { 0 } else { pieces.size })
   @vacate(id, from[to.size..])
-  proof if @pages.is_steady and is_valid { sets_aside(@now(), before, id, from, to.size) }
   while to.size < pieces.size {
     invariant @pages.follows(old @pages) and to.size <= pieces.size
     invariant if @pages.is_steady and is_valid {
@@ -336,7 +329,6 @@ fn Store.save_divided(
   }
 
   for part, piece in pieces {
-    invariant @pages.follows(old @pages)
     invariant if @pages.is_steady and is_valid {
       is_set_aside(@now(), id, to)
         and has_same_neighbors(@now(), before, id)

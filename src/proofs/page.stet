@@ -10,7 +10,6 @@ proof fn parses_joined(front: [u8], back: [u8]) {
   if first_segment(front) is some(first) {
     end = segment_header_size + first.rows.size
     prove first_segment(front + back) == first
-    prove (front + back)[end..] == front[end..] + back
     parses_joined(front[end..], back)
   }
 }

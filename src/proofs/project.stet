@@ -18,12 +18,6 @@ proof fn is_only_line(designs: [Design], at: Int, index: Int, id: Int) {
     other == at or lines_except(design.cabinets, id) == design.cabinets
   }
 
-  lines = designs[at].cabinets
-  prove lines.count(cabinet => cabinet.id == id) == 1
-  prove lines.without(index).count(cabinet => cabinet.id == id) == 0
-  prove lines_except(lines[..index], id) == lines[..index]
-  prove lines_except(lines[index + 1..], id) == lines[index + 1..]
-  prove lines == lines[..index] + [lines[index]] + lines[index + 1..]
   prove designs.without(at).sum(design => design.cabinets.count(cabinet => cabinet.id == id)) == 0
   prove every design in designs.without(at) {
     design.cabinets.count(cabinet => cabinet.id == id) == 0

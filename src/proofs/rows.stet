@@ -39,12 +39,6 @@ spec fn is_next(stored: [u8], at: Int, row: Row, found: [Design], whole: [Design
     and has_read(stored, end, found, whole)
 }
 
-proof fn is_next_if(stored: [u8], at: Int, row: Row, found: [Design], whole: [Design]) {
-  require 0 <= at <= stored.size, is_begun(found, whole)
-  require stored[at..] == bytes.written(row) + unread(found, whole)
-  claim is_next(stored, at, row, found, whole)
-}
-
 spec fn with_cabinet(found: [Design], cabinet: Cabinet) -> List<Design> {
   require found.size > 0, found[found.size - 1].cabinets.size < 1 << 48
 
@@ -66,37 +60,19 @@ spec fn can_go_on(stored: [u8], at: Int, found: [Design], whole: [Design]) -> Bo
 proof fn reading_starts(stored: [u8], project: Project) {
   require stored == encoding(project)
   claim is_next(stored, 0, :project(project.header), [], project.designs)
-
-  is_next_if(stored, 0, :project(project.header), [], project.designs)
 }
 
 proof fn reading_goes_on(stored: [u8], at: Int, found: [Design], whole: [Design]) {
   require has_read(stored, at, found, whole), at < stored.size
   claim can_go_on(stored, at, found, whole)
 
-  unfold has_read(stored, at, found, whole)
   if lacking(found, whole).first() is some(cabinet) {
     next = with_cabinet(found, cabinet)
-    prove is_begun(next, whole)
     prove lacking(found, whole) == [cabinet] + lacking(next, whole)
-    prove unread(found, whole) == cabinet_bytes(cabinet) + unread(next, whole)
-    is_next_if(stored, at, :cabinet(cabinet), next, whole)
-  } else {
-    prove found.size < whole.size
-    design = whole[found.size]
-    next = found + [Design { id: design.id, title: design.title }]
-    prove is_begun(next, whole)
-    prove lacking(next, whole) == design.cabinets
-    prove whole[found.size..] == [design] + whole[next.size..]
-    is_next_if(stored, at, :design(design.id, design.title), next, whole)
   }
 }
 
 proof fn reading_ends(stored: [u8], at: Int, found: [Design], whole: [Design]) {
   require has_read(stored, at, found, whole), at >= stored.size
   claim found == whole
-
-  unfold has_read(stored, at, found, whole)
-  if lacking(found, whole).first() is some(cabinet) { prove cabinet_bytes(cabinet).size > 0 }
-  if whole.get(found.size) is some(design) { prove design_bytes(design).size > 0 }
 }

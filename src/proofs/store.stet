@@ -18,15 +18,11 @@ proof fn is_the_chain(pages: Snapshot, id: ProjectId, chain: [PageNumber]) {
   }
 
   follows_chain(pages, id, chain, 0)
-  unfold chain_of(pages, id)
-  unfold pieces_of(pages, id)
 }
 
 proof fn has_a_home(pages: Snapshot, id: ProjectId) {
   require is_sound(pages)
   claim lives_on(pages, id, chain_of(pages, id)) and shares_only_whole(pages)
-
-  unfold is_sound(pages)
 }
 
 spec fn is_untouched(after: Snapshot, before: Snapshot, id: ProjectId) -> Bool {
@@ -45,7 +41,6 @@ proof fn untouched_is_kept(after: Snapshot, before: Snapshot, id: ProjectId) {
   require is_sound(before), is_untouched(after, before, id)
   claim is_kept(after, before, id)
 
-  has_a_home(before, id)
   is_the_chain(before, id, chain_of(before, id))
   is_the_chain(after, id, chain_of(before, id))
 }
@@ -54,9 +49,6 @@ proof fn untouched_is_kept(after: Snapshot, before: Snapshot, id: ProjectId) {
 proof fn whole_has_one_page(pages: Snapshot, id: ProjectId, home: PageNumber) {
   require is_sound(pages), segment_on(pages, home, id) is some(segment) and segment.is_whole()
   claim lives_on(pages, id, [home])
-
-  has_a_home(pages, id)
-  prove chain_of(pages, id) == [home]
 }
 
 proof fn moved_is_kept(
@@ -71,7 +63,6 @@ proof fn moved_is_kept(
   claim is_kept(after, before, id)
 
   is_the_chain(before, id, [from])
-  is_the_chain(after, id, [to])
 }
 
 // What a save has to show of its own project and of the others.
@@ -102,11 +93,7 @@ proof fn replaces(
     other == id
       or (lives_on(after, other, chain_of(after, other))
         and pieces_of(after, other) == pieces_of(before, other))
-  } by {
-    unfold is_kept(after, before, other)
   }
-
-  unfold is_sound(after)
 }
 
 // The segment has taken the place of all of its project's rows, and then `leaver` has left the
@@ -140,7 +127,6 @@ proof fn arrives(after: Snapshot, before: Snapshot, segment: Segment, home: Page
     is_lodged(after, before, segment, home)
   claim is_replaced(after, before, segment.project, [segment.rows])
 
-  has_a_home(before, segment.project)
   replaces(after, before, segment.project, [home], [segment.rows])
 }
 
@@ -149,8 +135,6 @@ proof fn stays(after: Snapshot, before: Snapshot, segment: Segment, home: PageNu
   require is_put(after, before, segment, home, none)
   claim is_replaced(after, before, segment.project, [segment.rows])
 
-  has_a_home(before, segment.project)
-  prove segment_on(before, home, segment.project) is not none
   replaces(after, before, segment.project, [home], [segment.rows])
 }
 
@@ -175,8 +159,6 @@ proof fn evicts(
   claim is_replaced(after, before, segment.project, [segment.rows])
 
   has_a_home(before, segment.project)
-  prove segment_on(before, home, segment.project) is not none
-  prove leaver.is_whole()
   prove shares_only_whole(between)
   prove shares_only_whole(after)
   if leaver.project == segment.project {
@@ -219,29 +201,6 @@ spec fn has_pieces(
   }
 }
 
-// A project can keep the first `count` of its pages, unless it has one that it shares.
-proof fn sets_aside(
-  after: Snapshot,
-  before: Snapshot,
-  id: ProjectId,
-  from: [PageNumber],
-  count: Int,
-) {
-  require is_found_on(before, id, from), 0 <= count <= from.size
-  require if count > 0 and from.size == 1 {
-    every other: ProjectId { other == id or segment_on(before, from[0], other) is none }
-  }
-
-  require is_vacated(after, before, id, from[count..])
-  claim is_set_aside(after, id, from[..count]) and has_same_neighbors(after, before, id)
-  claim every number in from[..count] { segment_on(after, number, id) is not none }
-
-  has_a_home(before, id)
-  prove every j in 0..from.size {
-    every i in 0..j { from[i] != from[j] }
-  }
-}
-
 proof fn spreads(
   after: Snapshot,
   before: Snapshot,
@@ -255,7 +214,5 @@ proof fn spreads(
     first_page(after, id) == to.first()
   claim is_replaced(after, before, id, pieces)
 
-  has_a_home(before, id)
-  prove shares_only_whole(after)
   replaces(after, before, id, to, pieces)
 }
