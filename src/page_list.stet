@@ -33,6 +33,11 @@ pub spec fn entry(pages: Snapshot, file: PageFile, index: u32) -> u32? {
 // Every page but the last is full.
 pub fn size(edit pages: Pager, file: PageFile) -> Int {
   claim pages.has_only_read(old pages)
+  claim if succeeds and pages.is_steady {
+    every index: u32 {
+      index <= result or entry(pages.snapshot(), file, index) is none
+    }
+  }
 
   number = PageNumber.of(pages.page_count(file)) else return 0
   (Int(number) - 1) * per_page(pages) + pages.read(Address { file, number }).size / entry_size

@@ -53,7 +53,9 @@ pub program_only type Pager {
   pub readonly is_steady: ProofOnly<Bool> = proof_only(true),
 }
   claim @files.size == 3
-  claim every method except [read] { identical(@reads, old @reads) }
+  claim every method except [read] {
+    identical(@reads, old @reads) and @is_steady == old @is_steady
+  }
 
 // For proofs: all that a turn's pages hold at one moment.
 pub spec type Snapshot {
@@ -229,10 +231,13 @@ pub fn Pager.read(edit self, address: Address) -> List<u8> {
   claim if @is_steady { succeeds == (address.number <= @page_count(address.file)) }
   claim if @is_steady and succeeds { @snapshot().body(address) == result }
 
+  // Only a failure or a surprise ends that, or else every claim that supposes it would be empty.
+  claim if old @is_steady and succeeds and @snapshot().body(address) == result { @is_steady }
+
   // What comes from a file has the checksum of a page at that address.
   claim if succeeds {
     every io.File.read_exact(_, _, _) returned found {
-      found is some(stored) and is_intact(address, stored)
+      found is some(stored) and is_intact(address, stored) and from_disk(address, stored) == result
     }
   }
 
@@ -258,6 +263,7 @@ pub fn Pager.read(edit self, address: Address) -> List<u8> {
   if @staged.get(address) is some(body) { return body }
   if @logged.get(address) is some(body) { return body }
 
+  // If this fails, `is_steady` is left false.
   was_steady = replace(edit @is_steady, proof_only(false))
   stored = @files[Int(address.file)].read_exact(@offset(address), @header.page_size)
     else fail damaged_page(address, "is missing")

@@ -53,7 +53,16 @@ pub fn Store.commit(take self) -> io.Error? { (take @pages).commit() }
 pub fn Store.capacity(self) -> Size { @pages.space() - page.segment_header_size }
 
 // The number of the newest project, which may have been removed, or 0.
-pub fn Store.last_project(edit self) -> u32 { u32(page_list.size(edit @pages, :directory)) }
+pub fn Store.last_project(edit self) -> u32 {
+  claim @has_only_read(old self)
+
+  // No project has a later number, so a new one can't take another's place.
+  claim if succeeds and @pages.is_steady {
+    every id: ProjectId { id <= result or holds(@now(), id, none) }
+  }
+
+  u32(page_list.size(edit @pages, :directory))
+}
 
 fn rows_page(number: PageNumber) -> Address { Address { file: :rows, number } }
 
