@@ -47,7 +47,12 @@ pub fn open(folder: Path, access: pager.Access) -> Store {
 }
 
 // Works as `Pager.commit` does.
-pub fn Store.commit(take self) -> io.Error? { (take @pages).commit() }
+pub fn Store.commit(take self) -> io.Error? {
+  claim if succeeds { Pager.commit returned _ }
+  claim before Pager.commit(pages) { identical(pages.snapshot(), (old self).now()) }
+
+  (take @pages).commit()
+}
 
 // The most bytes of rows that a project can have on one page.
 pub fn Store.capacity(self) -> Size { @pages.space() - page.segment_header_size }
