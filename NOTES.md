@@ -8,6 +8,8 @@
   and the order of the designs, which is the order in which they were added.
 - "The pages each fetch took" is read as the pages of the directory and of rows that it used. The
   log, which every command reads whole, isn't counted (rule 6).
+- The spec doesn't say what to do about damage. A damaged log stops every command, and there's no
+  command to repair it.
 - Only small projects share pages. A project that needs several pages has them to itself, so the
   room that's left on them waits for that project to grow.
 
@@ -21,8 +23,8 @@
 6. A fetch reports just the pages that it used, each once, and how many of those came from the log.
    It reads no others from the page files. Reading the whole log and its receipt, as every command
    does first, isn't counted.
-7. A damaged page is reported, and is never shown as somebody's quote. So is damage to the log that
-   loses a reported edit, within the limit that README.md gives.
+7. A damaged page is reported, and is never shown as somebody's quote. Damage to the log that loses
+   a reported edit is reported too, within the limit that README.md gives.
 
 ## Other rules
 - Projects are numbered from 1, and designs and cabinets from 1 within their project. No number is
