@@ -172,6 +172,15 @@ test "what isn't there is refused" with scenarios {
   })
 }
 
+test "init doesn't take somebody's file named receipt for its own" with scenarios {
+  scenarios.run(main, autostart: false, () => {
+    write_file("s/receipt", "Paid 4,500.00 by Ada King on 3 January")
+    codes = ["init", "project add Bo"].map(command => run_command("s {command}").exit_code)
+    expect stored_bytes("receipt") == "Paid 4,500.00 by Ada King on 3 January".bytes
+    expect codes[0] == 1
+  })
+}
+
 test "a value that's out of range is a usage error" with scenarios {
   with_store(() => {
     for command in [
