@@ -57,6 +57,29 @@ test "a store isn't made over another, even one that has lost its log" {
   expect create("s", 512) fails Fault.already_exists
 }
 
+// Has a commit in its log, and if `is_checkpointed`, an earlier one in its page files.
+fn make_used_store(is_checkpointed: Bool) {
+  create("s", 512)
+  if is_checkpointed {
+    fill(2, "old")
+    checkpoint_now()
+  }
+
+  fill(1, "new")
+}
+
+test "a store isn't made where it would write over any file" (contents: List<u8>, last: u8) {
+  // The names come from a real store, so that this covers any file that one is given later.
+  make_used_store(true)
+  for name in io.list_names("s") {
+    folder: Path = "./has {name}"
+    io.make_folders(folder)
+    io.save("{folder}/{name}", contents + [last])
+    expect create(folder, 512) fails Fault(_)
+    expect io.list_names(folder) == [name] and io.read("{folder}/{name}") == contents + [last]
+  }
+}
+
 test "a store that has no receipt is read, and gets one from its next commit" {
   create("s", 512)
   fill(1, "old")
