@@ -42,5 +42,7 @@
 - If the disk fails after an edit is safe in the log, the command warns and still exits with 0.
 - A store with no `receipt` file is valid, and gets one from its next edit. So removing that file
   accepts the loss of a damaged log's end.
+- `init` can use a folder that has other files. It's refused, and changes nothing, if there's a
+  `log`, or if a file that has one of a store's other names isn't empty.
 - Empty pages are used again, but the files never shrink.
 - The disk is trusted not to spoil bytes beside those that were being written when the power failed.

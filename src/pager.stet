@@ -13,12 +13,13 @@ const page_header_size = 6
 // Every command reads the whole log, so it's emptied once it's longer than this many pages.
 const max_log_pages = 64
 
-pub type Fault = no_store | already_exists | out_of_numbers | damaged(Text)
+pub type Fault = no_store | already_exists | in_the_way(name: Text) | out_of_numbers | damaged(Text)
 
 pub fn Fault.message(self) -> Text {
   match self {
     :no_store => "there's no store in that folder (init makes one)"
     :already_exists => "there's already a store in that folder"
+    :in_the_way(name) => "that folder has a file named {name}, which a new store would write over"
     :out_of_numbers => "the store has used all of its project or page numbers"
     :damaged(what) => "the store is damaged: {what}"
   }
@@ -107,15 +108,23 @@ fn new_salt() -> u64 { Random.bytes(8).load_le64(0) }
 // The receipt is never synced. An old one or none at all is safe, and only notices less.
 fn open_receipt(folder: Path) -> io.File { io.open_to_write(receipt_path(folder), durable: false) }
 
+// Names one of a store's files, other than its log, that has something in it. A killed init leaves
+// only empty ones.
+fn used_file(folder: Path) -> Text? {
+  for name in PageFile.all.map(file => "{file.name}") + ["receipt"] {
+    if io.stat("{folder}/{name}") is some(stat) and stat.size > 0 { return name }
+  }
+
+  none
+}
+
 pub fn create(folder: Path, page_size: PageSize) {
   io.make_folders(folder)
   _lock = io.lock("{folder}/")
   if io.exists(log_path(folder)) { fail Fault.already_exists }
-  for file in PageFile.all {
-    // A killed init leaves empty files. One with pages in it is a store that has lost its log.
-    if io.open_to_write(file_path(folder, file)).size() > 0 { fail Fault.already_exists }
-  }
+  if used_file(folder) is some(name) { fail Fault.in_the_way(name) }
 
+  for file in PageFile.all { _ = io.open_to_write(file_path(folder, file)) }
   _ = open_receipt(folder)
 
   // The log comes last, since it's what makes the folder a store.

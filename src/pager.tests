@@ -54,7 +54,7 @@ test "a store isn't made over another, even one that has lost its log" {
   fill(1, "kept")
   checkpoint_now()
   io.remove("s/log")
-  expect create("s", 512) fails Fault.already_exists
+  expect create("s", 512) fails Fault.in_the_way("rows")
 }
 
 // Has a commit in its log, and if `is_checkpointed`, an earlier one in its page files.
