@@ -1,7 +1,7 @@
 // These tests run the real main on a simulated machine.
 import server/scenarios {
-  CommandResult, check_all_or_nothing, check_concurrent, power_loss, read_file_bytes, run_command,
-  start_command, write_file,
+  CommandResult, check_all_or_nothing, check_concurrent, power_loss, read_file_bytes, remove_file,
+  run_command, start_command, write_file,
 }
 
 // Runs a command that has to succeed, and returns what it printed.
@@ -124,6 +124,19 @@ test "damage to the log's end is reported, and the old price isn't shown" with s
     }
 
     expect stored_bytes("log") == spoiled
+  })
+}
+
+test "a store that has lost its log is damaged, and isn't made again" with scenarios {
+  with_store(() => {
+    remove_file("s/log")
+    expect run_command("s fetch 1") == CommandResult {
+      exit_code: 3,
+      stderr: "quotes: the store is damaged: it has a receipt file, but no log\n",
+    }
+
+    expect run_command("s init")
+      == refused("that folder has a file named receipt, which a new store would write over")
   })
 }
 
