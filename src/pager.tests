@@ -80,6 +80,21 @@ test "a store isn't made where it would write over any file" (contents: List<u8>
   }
 }
 
+test "a store that has lost a file is never taken for no store, or for another" {
+  make_used_store(each(false, true))
+  (names, before) = (io.list_names("s"), bodies())
+  path: Path = "s/{names[each(0..names.size)]}"
+  if each(true, false) { io.remove(path) } else { io.save(path, []) }
+
+  expect create("s", 512) fails Fault(_)
+  found = bodies() catch e {
+    expect e is Fault.damaged(_) | io.Error { reason: :missing, .. }
+    return
+  }
+
+  expect found == before
+}
+
 test "a store that has no receipt is read, and gets one from its next commit" {
   create("s", 512)
   fill(1, "old")
