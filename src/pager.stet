@@ -141,7 +141,11 @@ pub fn open(folder: Path, access: Access) -> Pager {
     fail Fault.no_store
   }
 
-  log = io.read(log_path(folder)) catch io.Error { reason: :missing, .. } { fail Fault.no_store }
+  log = io.read(log_path(folder)) catch io.Error { reason: :missing, .. } {
+    name = used_file(folder) else fail Fault.no_store
+    fail Fault.damaged("it has a {name} file, but no log")
+  }
+
   receipt = io.read(receipt_path(folder)) catch io.Error { reason: :missing, .. } { List<u8>() }
   redo.Contents { header, images, end, ending } = redo.parse(log, receipt) catch e {
     fail Fault.damaged("the log can't be read from byte {e.at}")
