@@ -260,6 +260,20 @@ fn with_showroom(scene: fn()) {
   })
 }
 
+test "a cabinet that an old page puts in two places is reported, and isn't shown" with scenarios {
+  with_showroom(() => {
+    // Project 3's first design is on page 2, and keeps cabinet 1 there.
+    earlier = stored_bytes("rows")
+    _ = quotes("cabinet move 3 1 2")
+    _ = quotes("checkpoint")
+    write_file("s/rows", earlier[..1024] + stored_bytes("rows")[1024..])
+    expect run_command("s {each("fetch 3", "list", "design add 3 Yew")}") == CommandResult {
+      exit_code: 3,
+      stderr: "quotes: the store is damaged: project 3 has a design or a cabinet in two places\n",
+    }
+  })
+}
+
 const state: [Text] = ["s list", "s pages", "s check"]
 
 // The bytes of the log and its receipt aren't compared, since each log has a random salt.
