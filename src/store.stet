@@ -203,6 +203,9 @@ pub fn Store.fetch(edit self, id: ProjectId) -> Project? {
   spec pieces = pieces_of(before, id)
   claim @has_only_read(old self)
 
+  // Whatever the files hold, nobody is given a project that has a design or a cabinet twice.
+  claim if succeeds and result is some(found) { found.is_well_numbered() }
+
   // It finds what the last save or removal left.
   claim if @pages.is_steady and is_sound(before) {
     every expected: Project? {
