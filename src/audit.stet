@@ -17,10 +17,6 @@ pub fn check(edit opened: Store) -> Totals {
   for number in 1..=opened.last_project() {
     id = ProjectId(number)
     found = opened.fetch(id) else continue
-    if not found.has_distinct_ids() {
-      fail Fault.damaged("project {id} has a design or a cabinet in two places")
-    }
-
     segments = opened.segments(id)
     pieces = division.divide(rows.encode(found), opened.capacity())
     if segments.map(placed => placed.segment.rows) != pieces {

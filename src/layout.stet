@@ -47,10 +47,10 @@ pub spec fn pieces_of(pages: Snapshot, id: ProjectId) -> List<List<u8>> {
   chain_of(pages, id).map(number => segment_on(pages, number, id)?.rows else [])
 }
 
-// Those pieces are this project's bytes, or for none, there aren't any.
+// Those pieces are the bytes of this project, which has nothing twice. For none, there aren't any.
 pub spec fn holds(pages: Snapshot, id: ProjectId, project: Project?) -> Bool {
   stored = project else return pieces_of(pages, id).is_empty()
-  joined_end_to_end(pieces_of(pages, id)) == rows.encoding(stored)
+  stored.is_well_numbered() and joined_end_to_end(pieces_of(pages, id)) == rows.encoding(stored)
 }
 
 // The project is on these pages, and no other page has a copy of any of it.

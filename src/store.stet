@@ -227,7 +227,14 @@ pub fn Store.fetch(edit self, id: ProjectId) -> Project? {
     stored.extend(placed.segment.rows)
   }
 
-  rows.decode(stored) else fail Fault.damaged("the rows of project {id} can't be decoded")
+  found = rows.decode(stored) else fail Fault.damaged("the rows of project {id} can't be decoded")
+
+  // An older copy of one of its pages would have a good checksum.
+  if not found.has_distinct_ids() {
+    fail Fault.damaged("project {id} has a design or a cabinet in two places")
+  }
+
+  found
 }
 
 fn Store.vacate(edit self, id: ProjectId, numbers: [PageNumber]) {
