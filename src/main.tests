@@ -274,6 +274,21 @@ test "a cabinet that an old page puts in two places is reported, and isn't shown
   })
 }
 
+test "a space map that's an old copy is reported, and doesn't crash an edit" with scenarios {
+  with_store(() => {
+    _ = quotes("checkpoint")
+    earlier = stored_bytes("space")
+    large = "project add Bo --note {"x".repeat(900)}"
+    _ = quotes(large)
+    _ = quotes("checkpoint")
+    write_file("s/space", earlier)
+    expect run_command("s {large}") == CommandResult {
+      exit_code: 3,
+      stderr: "quotes: the store is damaged: page 1 of space is too short\n",
+    }
+  })
+}
+
 const state: [Text] = ["s list", "s pages", "s check"]
 
 // The bytes of the log and its receipt aren't compared, since each log has a random salt.
