@@ -1,7 +1,7 @@
 import system { FakeDisk }
 import ./audit
 import ./project { Note }
-import ./redo { PageSize }
+import ./redo { PageFile, PageSize }
 import ./samples { kitchen }
 
 with Fs, Disk, FileInfo, FileControl = FakeDisk.new()
@@ -120,4 +120,43 @@ test "whatever moves, every project reads back from the pages that it should" (s
     expect segment_count == 0
     expect audit.check(edit store).projects == model.count(kept => kept is not none)
   }
+}
+
+// Each change saves a project whose designs have these many cabinets, or with none, removes it.
+fn change_and_checkpoint(changes: [(Slot, List<Count>)]) {
+  var store = open("s", :writing)
+  for (slot, counts) in changes {
+    id = ProjectId(min(slot, Int(store.last_project())) + 1)
+    if counts.is_empty() {
+      store.remove(id)
+    } else {
+      _ = store.save(id, kitchen(counts.first_items(3)))
+    }
+  }
+
+  expect store.commit() is none
+  var tidier = pager.open("s", :writing)
+  tidier.checkpoint()
+}
+
+test "whichever page is an old copy, the store works or reports damage, and never crashes" (
+  earlier: List<(Slot, List<Count>)>,
+  between: List<(Slot, List<Count>)>,
+  later: List<(Slot, List<Count>)>,
+  file: PageFile,
+  page_index: Slot,
+) {
+  pager.create("s", 512)
+  change_and_checkpoint([(Slot(0), [Count(1)])] + earlier)
+  path: Path = "s/{file.name}"
+  old_pages = io.read(path)
+  change_and_checkpoint(between)
+
+  at = page_index * 512 % old_pages.size
+  io.open_to_write(path).write_at(at, old_pages[at..at + 512])
+  {
+    change_and_checkpoint(later)
+    var reader = open("s", :reading)
+    _ = audit.check(edit reader)
+  } catch Fault.damaged(_) {}
 }
