@@ -71,7 +71,11 @@ pub fn set(edit pages: Pager, file: PageFile, index: u32, value: u32) {
   }
 
   (address, offset) = locate(pages, file, index)
-  var body = if address.number > pages.page_count(file) { List<u8>() } else { pages.read(address) }
+  is_new = address.number - 1 == pages.page_count(file)
+  var body = if is_new { List<u8>() } else { pages.read(address) }
+
+  // The other files have led past the list's end, as they can if this page is an old copy.
+  if offset > body.size { fail pager.damaged_page(address, "is too short") }
   if body.le32(offset) == value { return }
   if offset == body.size { body.put_le32(value) } else { body.store_le32(offset, value) }
   pages.write(address, body)

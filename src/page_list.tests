@@ -21,3 +21,10 @@ test "a list reads back, on either side of a page's end" {
   expect size(edit reader, :directory) == count and size(edit reader, :space) == 0
   expect entries(edit reader, :directory) == List.filled_by(count, at => u32(at * 7 + 7))
 }
+
+test "an entry that would leave a gap is reported as damage" {
+  pager.create("s", 512)
+  var writer = pager.open("s", :writing)
+  set(edit writer, :directory, 1, 7)
+  expect set(edit writer, :directory, each(u32(3), 128, 253), 7) fails pager.Fault.damaged(_)
+}
