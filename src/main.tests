@@ -140,6 +140,27 @@ test "a store that has lost its log is damaged, and isn't made again" with scena
   })
 }
 
+test "a log that's older than the pages is reported, and doesn't cut them off" with scenarios {
+  with_store(() => {
+    old_log = stored_bytes("log")
+    _ = quotes("checkpoint")
+    _ = quotes("project add Bo --note {"x".repeat(400)}")
+    _ = quotes("checkpoint")
+    (log, listing) = (stored_bytes("log"), quotes("list"))
+
+    write_file("s/log", old_log)
+    results = ["check", "checkpoint"].map(command => run_command("s {command}"))
+    write_file("s/log", log)
+    expect quotes("list") == listing
+    for result in results {
+      expect result == CommandResult {
+        exit_code: 3,
+        stderr: "quotes: the store is damaged: rows has pages that the log doesn't know of\n",
+      }
+    }
+  })
+}
+
 // The first release wrote these, with pages in its files and a record in its log. The proofs would
 // still pass if a writer and its reader changed together, but then nobody's store would open.
 const old_store = embed "golden/"
