@@ -95,6 +95,33 @@ test "a store that has lost a file is never taken for no store, or for another" 
   expect found == before
 }
 
+type Count = Int where 1 <= it <= 4
+
+test "whichever log a store is left with, a checkpoint never costs a file any pages" (
+  commits: List<(PageFile, Count, Bool)>,
+  chosen: Size,
+) {
+  create("s", 512)
+  var logs: List<List<u8>> = [io.read("s/log")]
+  for (file, count, is_checkpointed) in commits {
+    var pager = open("s", :writing)
+    for number in 1..=count {
+      pager.write(Address { file, number: PageNumber(number) }, [1])
+    }
+
+    expect pager.commit() is none
+    logs.push(io.read("s/log"))
+    if is_checkpointed { checkpoint_now() }
+  }
+
+  sizes = PageFile.all.map(file => io.read(file_path("s", file)).size)
+  io.save("s/log", logs[chosen % logs.size])
+  checkpoint_now() catch Fault.damaged(_) {}
+  for file in PageFile.all {
+    expect io.read(file_path("s", file)).size >= sizes[Int(file)]
+  }
+}
+
 test "a store that has no receipt is read, and gets one from its next commit" {
   create("s", 512)
   fill(1, "old")
