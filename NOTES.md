@@ -24,7 +24,7 @@
    It reads no others from the page files. Reading the whole log and its receipt, as every command
    does first, isn't counted.
 7. A damaged page is reported, and is never shown as somebody's quote. Damage to the log that loses
-   a reported edit is reported too, within the limit that README.md gives.
+   a reported edit is reported too. Both are within the limits that README.md gives.
 
 ## Other rules
 - Projects are numbered from 1, and designs and cabinets from 1 within their project. No number is

@@ -179,6 +179,14 @@ pub fn open(folder: Path, access: Access) -> Pager {
     pager.logged[image.address] = image.body
   }
 
+  // Pages only reach their files from the log. So a longer file means that this log is an old one,
+  // and a checkpoint would cut that file's newer pages off.
+  for file in PageFile.all {
+    if pager.files[Int(file)].size() > Int(pager.page_count(file)) * pager.page_size() {
+      fail Fault.damaged("{file.name} has pages that the log doesn't know of")
+    }
+  }
+
   if access is :writing and ending is not :clean {
     // If the last writer's sync failed, its record reads back but may never reach the disk, however
     // often it's synced. So it's saved afresh before anything is built on it.
