@@ -252,6 +252,17 @@ test "a batch makes its edits in order" with scenarios {
   })
 }
 
+test "a batch doesn't say that it moved a project that it removed or added" with scenarios {
+  with_store(() => {
+    _ = quotes("project add Bo --note {"x".repeat(150)}")
+    expect quotes("batch", "project set 2 --note {"x".repeat(400)}\nproject remove 1")
+      == "changed project 2\nremoved project 1\n"
+    _ = quotes("project set 2 --note ''")
+    expect quotes("batch", "project add Cy\nproject set 2 --note {"x".repeat(460)}")
+      == "added project 3\nchanged project 2\n"
+  })
+}
+
 test "a batch with a bad line makes none of its edits" with scenarios {
   with_store(() => {
     before = quotes("list")
