@@ -226,3 +226,51 @@ test "edits agree with three plain tables" (steps: List<Step>) {
     }
   }
 }
+
+fn places() -> List<List<page.PageNumber>> {
+  var opened = store.open("s", :reading), found = List<List<page.PageNumber>>()
+  for id in 1..=opened.last_project() { found.push(opened.pages_of(id)) }
+  found
+}
+
+// On pages of 512 bytes, a huge project is divided.
+table Bulk | note_size: Int {
+  tiny     | 0
+  small    | 130
+  medium   | 190
+  large    | 400
+  huge     | 600
+}
+
+type Resize = add(Bulk) | set(Small, Bulk) | remove(Small)
+
+test "a commit reports just the projects that it left on other pages, each once" (
+  first: [Resize; 4],
+  second: [Resize; 8],
+) {
+  pager.create("s", 512)
+  crowd: List<Resize> = [:add(:small), :add(:small), :add(:small)]
+  for batch in [crowd[..], first[..], second[..]] {
+    before = places()
+    var session = begin("s")
+    for step in batch {
+      _ = session.run(match step {
+        :add(bulk) => "project add Ada --note={"x".repeat(bulk.note_size)}"
+        :set(id, bulk) => "project set {id} --note={"x".repeat(bulk.note_size)}"
+        :remove(id) => "project remove {id}"
+      }) catch Refusal(_) {
+        continue
+      }
+    }
+
+    moves = session.commit().moves
+    after = places()
+    var expected = List<Move>()
+    for at, from in before {
+      if after[at].is_empty() or after[at] == from { continue }
+      expected.push(Move { project: ProjectId(at + 1), from, to: after[at] })
+    }
+
+    expect moves.sorted_by(move => move.project) == expected
+  }
+}
