@@ -32,8 +32,11 @@
 - Removing a design or a project removes everything in it. A cabinet can't move to another project.
 - Texts can be any length, but have no control characters. Only a note can be blank.
 - A price has at most two decimal places and isn't negative, and a quantity is at least 1.
-- A batch skips blank lines, and lines that start with `#`. Its projects are placed once, at its
-  end, and are held in memory until then.
+- A batch skips blank lines, and lines that start with `#`. Its projects are held in memory until
+  its end, and then placed in the order that it first edited them. So a project that grows can push
+  a neighbor out, though a later line would have made room.
+- An edit or a batch reports one move for each project that was there before, and is on other pages
+  afterward.
 - A command waits while another is editing the store. Commands that only read run side by side.
 - An edit that's killed, or says that it may or may not be saved, is made whole or not at all.
   Repeating an `add` that was made adds a second row, so fetch the project first.

@@ -75,6 +75,8 @@ fn Ref.cabinet_id(self, within: Project) -> Int { @number else within.header.las
 pub program_only type Session {
   store: Store,
   last_project: u32,
+  // Later projects were added in this session.
+  last_stored: u32,
   // The projects that have been edited, with none for a removed one. New ones are in number order.
   drafts: Map<ProjectId, Project?> = Map(),
 }
@@ -84,7 +86,7 @@ pub program_only type Session {
 pub fn begin(folder: Path) -> Session {
   var opened = store.open(folder, :writing)
   last_project = opened.last_project()
-  Session { store: opened, last_project }
+  Session { store: opened, last_project, last_stored: last_project }
 }
 
 fn Session.change<E>(
@@ -185,6 +187,13 @@ fn Session.edit_cabinet(edit self, request: CabinetEdit) -> Text {
 // `warning` is why the log couldn't be tidied after the edits were saved.
 pub data Committed { moves: List<Move>, warning: io.Error? }
 
+// Joins each project's moves into one, and leaves out a project that ended up where it began.
+fn joined(moves: [Move]) -> List<Move> {
+  var by_project = Map<ProjectId, Move>()
+  for move in moves { by_project.get_or_insert(move.project, move).to = move.to }
+  by_project.values().filter(move => move.from != move.to)
+}
+
 // The store is sound, and has each draft that isn't still waiting. The others are as they were.
 spec fn has_drafts(
   after: Snapshot,
@@ -222,5 +231,10 @@ pub fn Session.commit(take self) -> Committed {
     if draft is some(edited) { moves.append(opened.save(id, edited)) } else { opened.remove(id) }
   }
 
-  Committed { moves, warning: opened.commit() }
+  // One save can push out a project that this session added, or that it goes on to move or remove.
+  reported = joined(moves).filter(move => {
+    move.project <= @last_stored and drafts.get(move.project) is not some(none)
+  })
+
+  Committed { moves: reported, warning: opened.commit() }
 }

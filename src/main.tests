@@ -258,8 +258,9 @@ test "a batch doesn't say that it moved a project that it removed or added" with
     expect quotes("batch", "project set 2 --note {"x".repeat(400)}\nproject remove 1")
       == "changed project 2\nremoved project 1\n"
     _ = quotes("project set 2 --note ''")
-    expect quotes("batch", "project add Cy\nproject set 2 --note {"x".repeat(460)}")
-      == "added project 3\nchanged project 2\n"
+    script = "project add Cy --note {"x".repeat(100)}\nproject set 2 --note {"x".repeat(400)}"
+    expect quotes("batch", script) == "added project 3\nchanged project 2\n"
+    expect quotes("list").ends_with("project 3: Cy, 0 designs, 0 cabinets, page 2\n")
   })
 }
 
