@@ -1,3 +1,4 @@
+import file_details
 import system { FakeDisk }
 
 with Fs, Disk, FileInfo, FileControl = FakeDisk.new()
@@ -45,6 +46,13 @@ test "small commits never leave a log of more than 64 pages for a fetch to read"
     fill(1, "x".repeat(506))
     expect io.read("s/log").size <= 64 * 512
   }
+}
+
+test "a long log is emptied even if the receipt can't be written" {
+  create("s", 512)
+  file_details.chmod("s/receipt", 0x124)  // Read only, as a colleague's file can be.
+  expect fill(70, "x".repeat(506)) fails io.Error { reason: :denied, .. }
+  expect io.read("s/log").size < 100 and bodies() == List.filled(70, "x".repeat(506))
 }
 
 test "a store isn't made over another, even one that has lost its log" {
