@@ -349,6 +349,11 @@ pub fn Pager.commit(take self) -> io.Error? {
       and every address, body in old @staged { images.has(Image { address, body }) }
   }
 
+  // Whatever else fails, a commit that makes the log too long tries to empty it.
+  claim after write_durably(_, at, data) returned _ {
+    at + data.size <= max_log_pages * old @header.page_size or Pager.checkpoint called
+  }
+
   // Opening the log syncs its name, in case the checkpoint that made it was killed before that.
   log = io.open_to_write(log_path(@folder), create: true)
   if @staged.is_empty() { return none }
