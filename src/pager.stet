@@ -364,15 +364,19 @@ pub fn Pager.commit(take self) -> io.Error? {
 
   @log_size += record.size
   for address, body in replace(edit @staged, Map()) { @logged[address] = body }
+  var warning: io.Error? = none
   {
     log.write_at(@log_size, redo.seal(@header.salt, @log_size))
     open_receipt(@folder).write_at(0, redo.receipt(@header.salt, @log_size))
-    if @log_size > max_log_pages * @header.page_size { @checkpoint() }
   } catch e {
-    return e
+    warning = e
   }
 
-  none
+  if @log_size > max_log_pages * @header.page_size {
+    @checkpoint() catch e { return e }
+  }
+
+  warning
 }
 
 spec fn Pager.has_copied(self, address: Address, body: [u8]) -> Bool {
