@@ -137,6 +137,13 @@ pub fn open(folder: Path, access: Access) -> Pager {
     any io.save(path, _, durable) returned _ { path == log_path(folder) and durable }
   }
 
+  // What's saved afresh is every whole record that was read.
+  claim before Pager.checkpoint(_) {
+    any redo.parse(log, _) returned found {
+      any io.save(_, data, _) returned _ { log.slice(0, found.end) == data }
+    }
+  }
+
   lock = io.lock("{folder}/", shared: access is :reading) catch io.Error { reason: :missing, .. } {
     fail Fault.no_store
   }
@@ -395,6 +402,21 @@ pub fn Pager.checkpoint(edit self) {
   }
 
   claim before io.save(_, _, durable) { durable }
+
+  // No file loses a page that it had when the log began, or one that has just been copied to it.
+  claim before io.File.resize(file, size) {
+    io.File.write_at never called and any at in 0..3 {
+      file.name == (old @files)[at].name
+        and size >= (old @header).page_counts[at] * old @header.page_size
+    }
+  }
+
+  // The new log knows of every page.
+  claim before redo.begin(header) {
+    header.page_counts == old @page_counts and header.page_size == old @header.page_size
+  }
+
+  claim before io.save(_, data, _) { last redo.begin returned begun and data == begun }
   claim never uses files except [
     io.File.size,
     io.File.resize,

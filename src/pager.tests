@@ -34,6 +34,15 @@ test "a commit is read from the log until a checkpoint" {
   expect pager.is_in_log(at(1)) and not pager.is_in_log(at(2))
 }
 
+test "a checkpoint keeps the pages that earlier ones copied, whatever their size" {
+  create("s", each(PageSize(512), 4096, 65_536))
+  fill(3, "old")
+  checkpoint_now()
+  fill(1, "new")
+  checkpoint_now()
+  expect bodies() == ["new", "old", "old"]
+}
+
 test "a long log is emptied" {
   create("s", 512)
   fill(70, "x".repeat(506))
