@@ -35,6 +35,10 @@ pub type Project { pub readonly header: Header, pub readonly designs: List<Desig
   claim every method {
     if fails { self == old self }
   }
+  // An edit to a design or a cabinet leaves the customer's details alone.
+  claim every method except [set_customer, set_note] {
+    @header.customer == old @header.customer and @header.note == old @header.note
+  }
 
 spec fn Project.designs_numbered(self, id: Int) -> Int { @designs.count(design => design.id == id) }
 
@@ -118,8 +122,17 @@ pub fn Project.of(take header: Header, take designs: List<Design>) -> Project {
   Project { header, designs }
 }
 
-pub fn Project.set_customer(edit self, customer: Name) { @header.customer = customer }
-pub fn Project.set_note(edit self, note: Note) { @header.note = note }
+pub fn Project.set_customer(edit self, customer: Name) {
+  claim @designs == old @designs and @header == Header { ..old @header, customer }
+
+  @header.customer = customer
+}
+
+pub fn Project.set_note(edit self, note: Note) {
+  claim @designs == old @designs and @header == Header { ..old @header, note }
+
+  @header.note = note
+}
 
 fn Project.find_design(self, id: Int) -> Int {
   claim succeeds == @has_design(id)

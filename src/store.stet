@@ -283,6 +283,9 @@ fn Store.save_whole(edit self, take segment: Segment, from: [PageNumber]) -> Lis
     is_replaced(@now(), before, saved.project, [saved.rows])
   }
 
+  // Whether a page overflows is judged by all of its space.
+  claim before Page.put(_, _, space) { space == before.space }
+
   id = segment.project
   proof if is_valid { has_a_home(before, id) }
   home = from.first() else {
