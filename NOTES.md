@@ -8,8 +8,18 @@
   and the order of the designs, which is the order in which they were added.
 - "The pages each fetch took" is read as the pages of the directory and of rows that it used. The
   log, which every command reads whole, isn't counted (rule 6).
-- The spec doesn't say what to do about damage. A damaged log stops every command, and there's no
-  command to repair it.
+- The spec doesn't say what to do about damage. A damaged or missing log stops every command. A
+  damaged project can't be fetched, edited or removed, and stops `list`. Should there be a command
+  that salvages the rest?
+- Should an old copy of a page or a log always be noticed? Many aren't (README.md). A checksum of
+  each whole project would stop a mix of two quotes, and one of each page, kept in the page that
+  leads to it, would stop an old quote too. Either changes the format.
+- Should the receipt be synced? That would take a second sync for each edit. As it is, a power cut
+  and then damage to the log's end can lose the last edits without a word.
+- Should a waiting edit go ahead of new readers? It doesn't, so reads that keep overlapping, such as
+  several scripts that run `list` in a loop, hold it up for as long as they last.
+- Should a batch need a closing line? It doesn't, so if whatever feeds it dies, the part that
+  arrived is made, even if it ends partway through a price.
 - Only small projects share pages. A project that needs several pages has them to itself, so the
   room that's left on them waits for that project to grow.
 
