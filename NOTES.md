@@ -1,27 +1,11 @@
 # Notes
 
 ## Open questions
-- The spec doesn't say what a row holds. A project has a customer and a note, a design has a title,
-  and a cabinet has a code, a unit price, a quantity and a note.
-- "Moving a project" is read as the engine moving it between pages. No command asks for a move.
-- "The order of its lines" is read as the order of the cabinets in each design, which the user sets,
-  and the order of the designs, which is the order in which they were added.
-- "The pages each fetch took" is read as the pages of the directory and of rows that it used. The
-  log, which every command reads whole, isn't counted (rule 6).
-- The spec doesn't say what to do about damage. A damaged or missing log stops every command. A
-  damaged project can't be fetched, edited or removed, and stops `list`. Should there be a command
-  that salvages the rest?
-- Should an old copy of a page or a log always be noticed? Many aren't (README.md). A checksum of
-  each whole project would stop a mix of two quotes, and one of each page, kept in the page that
-  leads to it, would stop an old quote too. Either changes the format.
-- Should the receipt be synced? That would take a second sync for each edit. As it is, a power cut
-  and then damage to the log's end can lose the last edits without a word.
+- Should a damaged page of rows stop `list`, and edits that only need room? It does.
 - Should a waiting edit go ahead of new readers? It doesn't, so reads that keep overlapping, such as
   several scripts that run `list` in a loop, hold it up for as long as they last.
 - Should a batch need a closing line? It doesn't, so if whatever feeds it dies, the part that
   arrived is made, even if it ends partway through a price.
-- Only small projects share pages. A project that needs several pages has them to itself, so the
-  room that's left on them waits for that project to grow.
 
 ## Rules that must always hold
 1. A project that's small enough for one page is kept on one page.
@@ -37,6 +21,14 @@
    a reported edit is reported too. Both are within the limits that README.md gives.
 
 ## Other rules
+- A project has a customer and a note, a design has a title, and a cabinet has a code, a unit price,
+  a quantity and a note.
+- Moving a project is the engine moving it between pages. No command asks for a move.
+- The order of a project's lines is the order of the cabinets in each design, which the user sets,
+  and the order of the designs, which is the order in which they were added.
+- The pages that a fetch took are those of the directory and of rows that it used (rule 6).
+- Only small projects share pages. A project that needs several pages has them to itself, so the
+  room that's left on them waits for that project to grow.
 - Projects are numbered from 1, and designs and cabinets from 1 within their project. No number is
   used again, so `last` is refused if the newest one has been removed.
 - Removing a design or a project removes everything in it. A cabinet can't move to another project.
@@ -53,6 +45,9 @@
 - Whatever a command shows is durable. So after a crash, even a fetch may have to finish the
   recovery, which needs permission to write and some free space.
 - If the disk fails after an edit is safe in the log, the command warns and still exits with 0.
+- A damaged or missing log stops every command. There's no command to salvage a store.
+- The receipt isn't synced, and an old copy of a page or a log isn't always noticed. README.md gives
+  both limits.
 - A store with no `receipt` file is valid, and gets one from its next edit. So removing that file
   accepts the loss of a damaged log's end.
 - `init` can use a folder that has other files. It's refused, and changes nothing, if there's a
