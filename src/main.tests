@@ -281,6 +281,30 @@ test "a batch with a bad line makes none of its edits" with scenarios {
   })
 }
 
+test "a batch that's cut off within a line changes nothing" with scenarios {
+  with_store(() => {
+    before = quotes("fetch 1")
+    cases: List<(Text, Int)> = [
+      ("cabinet add 1 1 W300 75\ncabinet add 1 1 T600 12", 2),
+      ("project remove 1", 1),
+      ("design remove 1 1\nno such command\n# then the new des", 3),
+      ("design remove 1 1\n\n  ", 3),
+      ("design remove 1 1\r", 1),
+    ]
+
+    for (input, line) in cases {
+      for folder in ["s", "nowhere"] {
+        expect run_command("{folder} batch", input: input) == CommandResult {
+          exit_code: 2,
+          stderr: "quotes: line {line}: it may be cut off, since no line break ends it\n",
+        }
+      }
+    }
+
+    expect quotes("fetch 1") == before
+  })
+}
+
 // Adds project 2, which shares page 1, and project 3, which has two designs on two pages. Some of
 // the pages are left in their files, and some in the log.
 fn with_showroom(scene: fn()) {
