@@ -97,6 +97,11 @@ fn edit_once(folder: Path, request: Edit) -> Text {
 }
 
 fn edit_batch(folder: Path) -> Text {
+  // Input that stops within a line never reaches the store.
+  claim before edits.begin(_) {
+    last io.read_stdin returned input and (input.is_empty() or input.last() == '\n')
+  }
+
   // The input is read first, so that the store isn't locked while somebody types.
   requests = batch.parse(io.read_stdin())
   var session = edits.begin(folder)
