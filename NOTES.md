@@ -4,8 +4,6 @@
 - Should a damaged page of rows stop `list`, and edits that only need room? It does.
 - Should a waiting edit go ahead of new readers? It doesn't, so reads that keep overlapping, such as
   several scripts that run `list` in a loop, hold it up for as long as they last.
-- Should a batch need a closing line? It doesn't, so if whatever feeds it dies, the part that
-  arrived is made, even if it ends partway through a price.
 
 ## Rules that must always hold
 1. A project that's small enough for one page is kept on one page.
@@ -19,6 +17,7 @@
    does first, isn't counted.
 7. A damaged page is reported, and is never shown as somebody's quote. Damage to the log that loses
    a reported edit is reported too. Both are within the limits that README.md gives.
+8. A batch that's cut off within a line changes nothing.
 
 ## Other rules
 - A project has a customer and a note, a design has a title, and a cabinet has a code, a unit price,

@@ -17,6 +17,12 @@ pub fn Problem.message(self) -> Text {
 
 // Skips blank lines, and those that start with #.
 pub fn parse(input: [u8]) -> List<Request> {
+  // What's left of a line can be another edit, as a price of 12 is of 1249.00.
+  if not input.is_empty() and input.last() != '\n' {
+    last_line = input.count(byte => byte == '\n') + 1
+    fail Problem.unreadable(last_line, "it may be cut off, since no line break ends it")
+  }
+
   var requests = List<Request>(), line = 0
   for raw in input.split('\n') {
     line += 1

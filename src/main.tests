@@ -243,7 +243,7 @@ test "an edit whose output is lost says that it was done" with scenarios {
 test "a batch makes its edits in order" with scenarios {
   with_store(() => {
     script = "# A new customer\r\nproject add \"Bo O'Neil\"\r\n\n  design add last Ash\n"
-      + "cabinet add last last B#1 5\ncabinet remove 1 2"
+      + "cabinet add last last B#1 5\ncabinet remove 1 2\n"
     expect quotes("batch", script)
       == "added project 2\nadded design 1\nadded cabinet 1\nremoved cabinet 2\n"
     expect quotes("fetch 2")
@@ -255,10 +255,10 @@ test "a batch makes its edits in order" with scenarios {
 test "a batch doesn't say that it moved a project that it removed or added" with scenarios {
   with_store(() => {
     _ = quotes("project add Bo --note {"x".repeat(150)}")
-    expect quotes("batch", "project set 2 --note {"x".repeat(400)}\nproject remove 1")
+    expect quotes("batch", "project set 2 --note {"x".repeat(400)}\nproject remove 1\n")
       == "changed project 2\nremoved project 1\n"
     _ = quotes("project set 2 --note ''")
-    script = "project add Cy --note {"x".repeat(100)}\nproject set 2 --note {"x".repeat(400)}"
+    script = "project add Cy --note {"x".repeat(100)}\nproject set 2 --note {"x".repeat(400)}\n"
     expect quotes("batch", script) == "added project 3\nchanged project 2\n"
     expect quotes("list").ends_with("project 3: Cy, 0 designs, 0 cabinets, page 2\n")
   })
@@ -372,7 +372,7 @@ fn Upheaval.script(self) -> Text {
 test "whatever fails, an edit happens whole or not at all" with scenarios {
   set_time_limit(300s)
   script = each(Upheaval.all).script()
-  with_showroom(() => check_atomic("batch", script))
+  with_showroom(() => check_atomic("batch", "{script}\n"))
 }
 
 test "whatever fails, a checkpoint changes nothing" with scenarios {
