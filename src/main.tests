@@ -317,6 +317,35 @@ fn with_showroom(scene: fn()) {
   })
 }
 
+// Flips a bit in one page of a file. Doing it again mends the page.
+fn flip_bit(name: Str, number: Int) {
+  var stored = stored_bytes(name)
+  stored[(number - 1) * 512 + 30] ^= 1
+  write_file("s/{name}", stored)
+}
+
+test "list goes on past damaged projects, and gives the first reason" with scenarios {
+  with_showroom(() => {
+    _ = quotes("project add Di --note {"x".repeat(400)}")
+    _ = quotes("project remove 2")
+    _ = quotes("checkpoint")
+    for number in [1, 3] { flip_bit("rows", number) }
+    expect run_command("s list") == CommandResult {
+      exit_code: 3,
+      stdout: "project 1: can't be read\nproject 3: can't be read\n"
+        + "project 4: Di, 0 designs, 0 cabinets, page 4\n",
+      stderr: "quotes: the store is damaged: page 1 of rows has a wrong checksum\n",
+    }
+
+    // Now it can't tell how many projects there are.
+    flip_bit("directory", 1)
+    expect run_command("s list") == CommandResult {
+      exit_code: 3,
+      stderr: "quotes: the store is damaged: page 1 of directory has a wrong checksum\n",
+    }
+  })
+}
+
 test "a cabinet that an old page puts in two places is reported, and isn't shown" with scenarios {
   with_showroom(() => {
     // Project 3's first design is on page 2, and keeps cabinet 1 there.
