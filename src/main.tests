@@ -346,6 +346,42 @@ test "list goes on past damaged projects, and gives the first reason" with scena
   })
 }
 
+// Page 1 of the directory has projects 1 to 126, and page 2 has the rest. Project 2 is removed, and
+// project 4 is divided.
+test "whichever pages are damaged, list has each project that can be fetched" (
+  damaged: [(Bool, u8); 3],
+) with scenarios {
+  set_time_limit(120s)
+  with_showroom(() => {
+    removed = "project add Gone\nproject remove last\n".repeat(122)
+    large = "project add Di --note {"x".repeat(900)}\n"
+    _ = quotes("batch", "project remove 2\n{large}{removed}project add Ed\nproject add Flo\n")
+    _ = quotes("checkpoint")
+    healthy = quotes("list").lines()
+    for (is_directory, number) in damaged {
+      if is_directory and number % 4 == 0 {
+        flip_bit("directory", 1)
+      } else {
+        flip_bit("rows", Int(number) % (stored_bytes("rows").size / 512) + 1)
+      }
+    }
+
+    // Projects 5 to 126 were all removed, so the first of them speaks for the rest.
+    var expected = CommandResult { exit_code: 0 }, fetched = expected
+    for id in 1..=128 {
+      if id is not 6..=126 { fetched = run_command("s fetch {id}") }
+      if fetched.exit_code == 3 {
+        expected.stdout.add("project {id}: can't be read\n")
+        if expected.exit_code == 0 { (expected.exit_code, expected.stderr) = (3, fetched.stderr) }
+      } else if healthy.first_where(line => line.starts_with("project {id}:")) is some(line) {
+        expected.stdout.add("{line}\n")
+      }
+    }
+
+    expect run_command("s list") == expected
+  })
+}
+
 test "a cabinet that an old page puts in two places is reported, and isn't shown" with scenarios {
   with_showroom(() => {
     // Project 3's first design is on page 2, and keeps cabinet 1 there.
