@@ -1,7 +1,7 @@
 # Notes
 
 ## Open questions
-- Should a damaged page of rows stop `list`, and edits that only need room? It does.
+- Should a damaged page of rows stop edits that only need room? It does.
 - Should a waiting edit go ahead of new readers? It doesn't, so reads that keep overlapping, such as
   several scripts that run `list` in a loop, hold it up for as long as they last.
 
@@ -44,6 +44,10 @@
 - Whatever a command shows is durable. So after a crash, even a fetch may have to finish the
   recovery, which needs permission to write and some free space.
 - If the disk fails after an edit is safe in the log, the command warns and still exits with 0.
+- A damaged project can't be fetched, edited or removed.
+- `list` says that a project can't be read whenever its fetch would exit with 3. That takes in a
+  failing disk, and a removed project whose page of the directory is damaged. It then exits with 3
+  even if its output was lost too, and gives both reasons.
 - A damaged or missing log stops every command. There's no command to salvage a store.
 - The receipt isn't synced, and an old copy of a page or a log isn't always noticed. README.md gives
   both limits.

@@ -8,6 +8,7 @@ import system
 import ./audit
 import ./batch
 import ./edits { CabinetEdit, DesignEdit, Edit, ProjectEdit, Ref }
+import ./page { ProjectId }
 import ./pager
 import ./project { Refusal }
 import ./redo { PageSize }
@@ -50,13 +51,31 @@ fn fetch(folder: Path, target: Ref) -> Text {
   report.quote(id, found) + report.reads(opened.pages)
 }
 
+// Some projects can't be read. `output` has a line for every project, and `reason` is the first's.
+data Incomplete { output: Text, reason: Text }
+
+fn summary(edit opened: store.Store, id: ProjectId) -> Text {
+  found = opened.fetch(id) else return ""
+  report.summary(id, found, opened.pages_of(id))
+}
+
 fn list(folder: Path) -> Text {
   var opened = store.open(folder, :reading), output = ""
+  var first_reason: Text? = none
   for id in 1..=opened.last_project() {
-    found = opened.fetch(id) else continue
-    output.add(report.summary(id, found, opened.pages_of(id)))
+    line = summary(edit opened, id) catch e {
+      first_reason = first_reason else match e {
+        pager.Fault(fault) => fault.message()
+        io.Error(error) => "{error}"
+      }
+
+      report.unreadable(id)
+    }
+
+    output.add(line)
   }
 
+  if first_reason is some(reason) { fail Incomplete { output, reason } }
   output
 }
 
@@ -131,6 +150,15 @@ fn report_error(exit_code: u8, message: Str) -> u8 {
   io.report(exit_code, "quotes: {system.unquoted_line(message)}")
 }
 
+// Returns the exit code.
+fn print(output: Str) -> u8 {
+  io.write_stdout(output) catch e {
+    return report_error(exit_output_lost, "the command was done, but its output was lost: {e}")
+  }
+
+  0
+}
+
 fn main() -> u8 {
   options = cli.read<Options>("quotes") catch e { return cli.report(e) }
   output = run(options.store.path(), options.command) catch e {
@@ -149,12 +177,12 @@ fn main() -> u8 {
         "the edit may or may not be saved, so look before you repeat it: {failed.cause}",
       )
       io.Error(error) => report_error(exit_store_failed, "{error}")
+      Incomplete(listing) => {
+        _ = print(listing.output)
+        report_error(exit_store_failed, listing.reason)
+      }
     }
   }
 
-  io.write_stdout(output) catch e {
-    return report_error(exit_output_lost, "the command was done, but its output was lost: {e}")
-  }
-
-  0
+  print(output)
 }

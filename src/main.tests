@@ -382,6 +382,22 @@ test "whichever pages are damaged, list has each project that can be fetched" (
   })
 }
 
+test "if the disk fails, list leaves no project out without saying so" with scenarios {
+  with_showroom(() => {
+    healthy = quotes("list").lines()
+    result = simulate(only: [:error], () => run_command("s list"))
+    lines = result.stdout.lines()
+    is_only_lost = result.stderr.lines() is [only] and only.contains("its output was lost")
+    expect result.exit_code == if lines == healthy { 0 } else if is_only_lost { 4 } else { 3 }
+
+    // It prints nothing if it couldn't open the store, or count the projects.
+    expect lines.is_empty() or lines.size == healthy.size
+    for at, line in lines {
+      expect line == healthy[at] or line == "project {at + 1}: can't be read"
+    }
+  })
+}
+
 test "a cabinet that an old page puts in two places is reported, and isn't shown" with scenarios {
   with_showroom(() => {
     // Project 3's first design is on page 2, and keeps cabinet 1 there.
@@ -389,9 +405,16 @@ test "a cabinet that an old page puts in two places is reported, and isn't shown
     _ = quotes("cabinet move 3 1 2")
     _ = quotes("checkpoint")
     write_file("s/rows", earlier[..1024] + stored_bytes("rows")[1024..])
-    expect run_command("s {each("fetch 3", "list", "design add 3 Yew")}") == CommandResult {
+    reason = "quotes: the store is damaged: project 3 has a design or a cabinet in two places\n"
+    expect run_command("s {each("fetch 3", "design add 3 Yew")}")
+      == CommandResult { exit_code: 3, stderr: reason }
+
+    // Page 1 is an old copy too, from before Bo's design. Nothing contradicts that one.
+    expect run_command("s list") == CommandResult {
       exit_code: 3,
-      stderr: "quotes: the store is damaged: project 3 has a design or a cabinet in two places\n",
+      stdout: "project 1: Ada, 1 design, 2 cabinets, page 1\n"
+        + "project 2: Bo, 0 designs, 0 cabinets, page 1\nproject 3: can't be read\n",
+      stderr: reason,
     }
   })
 }

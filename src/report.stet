@@ -69,6 +69,8 @@ pub fn summary(id: ProjectId, shown: Project, numbers: [PageNumber]) -> Text {
     + "{cabinets.with_noun("cabinet", "cabinets")}, {pages(numbers)}\n"
 }
 
+pub fn unreadable(id: ProjectId) -> Text { "project {id}: can't be read\n" }
+
 pub fn page_use(number: PageNumber, contents: Page, space: Int) -> Text {
   if contents.segments.is_empty() { return "page {number}: empty\n" }
 
