@@ -398,6 +398,63 @@ test "if the disk fails, list leaves no project out without saying so" with scen
   })
 }
 
+fn passed_over(number: Int) -> Text {
+  "quotes: the edit is saved, but passed over a page because the store is damaged: "
+    + "page {number} of rows has a wrong checksum\n"
+}
+
+test "a project is added though the page that has room is damaged" with scenarios {
+  with_store(() => {
+    _ = quotes("checkpoint")
+    write_file("s/rows", "x".repeat(512))
+    expect run_command("s project add 'Hill House'")
+      == CommandResult { exit_code: 0, stdout: "added project 2\n", stderr: passed_over(1) }
+    expect run_command("s list").stdout
+      == "project 1: can't be read\nproject 2: Hill House, 0 designs, 0 cabinets, page 2\n"
+
+    _ = quotes("checkpoint")
+    expect stored_bytes("rows")[..512] == "x".repeat(512).bytes
+    for command in ["fetch 1", "project set 1 --note x", "project remove 1", "check"] {
+      expect run_command("s {command}") == CommandResult {
+        exit_code: 3,
+        stderr: "quotes: the store is damaged: page 1 of rows has a wrong checksum\n",
+      }
+    }
+  })
+}
+
+test "a batch that moves and divides projects names each damaged page once" with scenarios {
+  with_showroom(() => {
+    _ = quotes("project remove 3")
+    _ = quotes("checkpoint")
+    for number in [2, 3] { flip_bit("rows", number) }
+    script = "project set 2 --note {"x".repeat(400)}\nproject set 1 --note {"x".repeat(600)}\n"
+    expect run_command("s batch", input: script) == CommandResult {
+      exit_code: 0,
+      stdout: "changed project 2\nchanged project 1\nproject 1 moved from page 1 to pages 4-5\n",
+      stderr: passed_over(2) + passed_over(3),
+    }
+
+    // Nothing is remembered of the damage, so pages that are mended are used again.
+    for number in [2, 3] { flip_bit("rows", number) }
+    expect quotes("check") == "ok: 2 projects, 2 designs, 2 cabinets, 5 pages\n"
+    _ = quotes("project add Di")
+    expect quotes("list").ends_with("project 4: Di, 0 designs, 0 cabinets, page 2\n")
+  })
+}
+
+test "a damaged directory or space map still stops a project being added" with scenarios {
+  with_store(() => {
+    _ = quotes("checkpoint")
+    name = each("directory", "space")
+    flip_bit(name, 1)
+    expect run_command("s project add Bo") == CommandResult {
+      exit_code: 3,
+      stderr: "quotes: the store is damaged: page 1 of {name} has a wrong checksum\n",
+    }
+  })
+}
+
 test "a cabinet that an old page puts in two places is reported, and isn't shown" with scenarios {
   with_showroom(() => {
     // Project 3's first design is on page 2, and keeps cabinet 1 there.
