@@ -102,6 +102,13 @@ fn Store.write_page(edit self, number: PageNumber, contents: Page) {
     }
   }
 
+  // A page that can't be read is never written over.
+  claim before Pager.write(_, address, _) {
+    address.file != :rows
+      or address.number > before.page_count(:rows)
+      or Pager.read(_, address) returned _
+  }
+
   body = contents.encode()
 
   // An edit to a divided project often leaves most of its pages alone, and those aren't logged.

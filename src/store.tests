@@ -160,3 +160,73 @@ test "whichever page is an old copy, the store works or reports damage, and neve
     _ = audit.check(edit reader)
   } catch Fault.damaged(_) {}
 }
+
+type Harm = flip_bit | zero | cut_off
+
+// Returns the pages of rows that it damaged.
+fn damage(harm: Harm, number: PageNumber) -> List<PageNumber> {
+  var stored = io.read("s/rows"), last = number
+  at = (Int(number) - 1) * 512
+  match harm {
+    :flip_bit => stored[at + 30] ^= 1
+    :zero => stored[at..at + 512].fill(0)
+    :cut_off => {
+      last = PageNumber(stored.size / 512)
+      stored.truncate(at + 1)
+    }
+  }
+
+  io.save("s/rows", stored)
+  List.filled_by(Int(last) - number + 1, after => PageNumber(number + after))
+}
+
+test "a damaged page of rows stops no save of a project that's elsewhere, and is given no rows" (
+  earlier: List<(Slot, List<Count>)>,
+  harm: Harm,
+  page_index: Slot,
+  later: List<(Slot, List<Count>)>,
+) {
+  // Pages 1 and 4 have a small project each, and those between are empty.
+  pager.create("s", 512)
+  change_and_checkpoint([(0, [8]), (1, [10, 10]), (2, [8]), (1, [])])
+  change_and_checkpoint(earlier)
+
+  var reader = open("s", :reading), model = List<Project?>(), places = List<List<PageNumber>>()
+  for id in 1..=reader.last_project() {
+    model.push(reader.fetch(id))
+    places.push(reader.pages_of(id))
+  }
+
+  _ = take reader
+  intact = io.read("s/rows")
+  damaged = damage(harm, PageNumber(page_index % (intact.size / 512) + 1))
+
+  var writer = open("s", :writing)
+  for (slot, counts) in later {
+    index = min(slot, model.size)
+    (id, project) = (ProjectId(index + 1), kitchen(counts.first_items(3)))
+    if places.get(index) is some(pages) and pages.any(number => damaged.has(number)) {
+      expect writer.save(id, project) fails Fault.damaged(_)
+      continue
+    }
+
+    _ = writer.save(id, project)
+    expect writer.fetch(id) == project
+    model.grow_to(index + 1, none)
+    model[index] = project
+  }
+
+  expect writer.commit() is none
+  change_and_checkpoint([])
+
+  // Nothing was written on those pages, so putting them back makes the whole store sound.
+  reader = open("s", :reading)
+  expect audit.check(edit reader) fails Fault.damaged(_)
+  for number in damaged {
+    at = (Int(number) - 1) * 512
+    io.open_to_write("s/rows").write_at(at, intact[at..at + 512])
+  }
+
+  expect audit.check(edit reader).projects == model.count(kept => kept is not none)
+  for at, expected in model { expect reader.fetch(ProjectId(at + 1)) == expected }
+}
