@@ -1,7 +1,9 @@
 # Notes
 
 ## Open questions
-- Should a damaged page of rows stop edits that only need room? It does.
+- If a page of rows doesn't have the room that the space map says, either could be an old copy, and
+  an edit can't tell which. Is that a damaged page, or other damage? It's taken as a damaged page and
+  passed over, since that keeps rule 9 and loses nothing. `check` still reports it.
 - Should a waiting edit go ahead of new readers? It doesn't, so reads that keep overlapping, such as
   several scripts that run `list` in a loop, hold it up for as long as they last.
 
@@ -18,6 +20,9 @@
 7. A damaged page is reported, and is never shown as somebody's quote. Damage to the log that loses
    a reported edit is reported too. Both are within the limits that README.md gives.
 8. A batch that's cut off within a line changes nothing.
+9. A damaged page of rows never stops a new project being added, or one that's on other pages being
+   listed, fetched or edited. No edit puts rows on that page. An old copy of a page only counts if
+   it's noticed.
 
 ## Other rules
 - A project has a customer and a note, a design has a title, and a cabinet has a code, a unit price,
@@ -45,6 +50,11 @@
   recovery, which needs permission to write and some free space.
 - If the disk fails after an edit is safe in the log, the command warns and still exits with 0.
 - A damaged project can't be fetched, edited or removed.
+- A page of rows is passed over if it has a wrong checksum, is cut off, can't be decoded or doesn't
+  have the room that the space map says. Nothing is saved about that, so each edit that would have
+  used the page warns again, and a page that's mended is used again.
+- A read that the disk itself fails still stops an edit, as does a damaged page of the directory or
+  the space map that the edit needs.
 - `list` says that a project can't be read whenever its fetch would exit with 3. That takes in a
   failing disk, and a removed project whose page of the directory is damaged. It then exits with 3
   even if its output was lost too, and gives both reasons.

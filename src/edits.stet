@@ -184,8 +184,13 @@ fn Session.edit_cabinet(edit self, request: CabinetEdit) -> Text {
   }
 }
 
-// `warning` is why the log couldn't be tidied after the edits were saved.
-pub data Committed { moves: List<Move>, warning: io.Error? }
+pub data Committed {
+  moves: List<Move>,
+  // What's wrong with each page that would have been used, if it weren't damaged.
+  passed_over: List<Fault> = [],
+  // Why the log couldn't be tidied after the edits were saved.
+  warning: io.Error?,
+}
 
 // Joins each project's moves into one, and leaves out a project that ended up where it began.
 fn joined(moves: [Move]) -> List<Move> {
@@ -236,5 +241,5 @@ pub fn Session.commit(take self) -> Committed {
     move.project <= @last_stored and drafts.get(move.project) is not some(none)
   })
 
-  Committed { moves: reported, warning: opened.commit() }
+  Committed { moves: reported, passed_over: opened.passed_over, warning: opened.commit() }
 }

@@ -10,7 +10,7 @@ spec fn has_most_room(nodes: [u32], node: Int) -> Bool {
   0 <= node < nodes.size / 2 and nodes[node] == max(nodes[2 * node], nodes[2 * node + 1])
 }
 
-pub spec fn FirstFit.room(self, index: Int) -> u32 {
+pub fn FirstFit.room(self, index: Int) -> u32 {
   if 0 <= index < @nodes.size / 2 { @nodes[@nodes.size / 2 + index] } else { 0 }
 }
 

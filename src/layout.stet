@@ -8,6 +8,19 @@ spec fn segment_on(pages: Snapshot, number: PageNumber, id: ProjectId) -> Segmen
   page.segment_of(try page.segments_in(body), id)
 }
 
+// The page has just these segments.
+spec fn is_on_page(pages: Snapshot, number: PageNumber, contents: Page) -> Bool {
+  every id: ProjectId {
+    segment_on(pages, number, id) == page.segment_of(contents.segments, id)
+  }
+}
+
+// Another project could take this many bytes of the page.
+spec fn has_room(contents: Page, needed: Int, space: Int) -> Bool {
+  contents.segments.all(segment => segment.is_whole())
+    and contents.segments.sum(segment => segment.size()) + needed <= space
+}
+
 spec fn first_page(pages: Snapshot, id: ProjectId) -> PageNumber? {
   PageNumber.of(page_list.entry(pages, :directory, id) else 0)
 }

@@ -102,6 +102,10 @@ fn checkpoint(folder: Path) -> Text {
 fn finish(take session: edits.Session, take output: Text) -> Text {
   committed = session.commit()
   for move in committed.moves { output.add(report.move(move)) }
+  for damage in committed.passed_over {
+    io.print_error("quotes: the edit is saved, but passed over a page because {damage.message()}")
+  }
+
   if committed.warning is some(e) {
     io.print_error("quotes: the edit is saved, but the log couldn't be tidied: {e}")
   }

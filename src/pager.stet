@@ -54,7 +54,7 @@ pub program_only type Pager {
   pub readonly is_steady: ProofOnly<Bool> = proof_only(true),
 }
   claim @files.size == 3
-  claim every method except [read] {
+  claim every method except [read, probe] {
     identical(@reads, old @reads) and @is_steady == old @is_steady
   }
 
@@ -298,6 +298,24 @@ pub fn Pager.read(edit self, address: Address) -> List<u8> {
   body = from_disk(address, stored) else fail damaged_page(address, "has a wrong checksum")
   @is_steady = proof_only(was_steady and @on_disk.get(address) == body)
   copy body
+}
+
+// Works as `read` does, for a page that the caller can do without. Nothing is built on one that's
+// damaged, so claims that suppose `is_steady` still cover what follows.
+pub fn Pager.probe(edit self, address: Address) -> List<u8> {
+  claim @has_only_read(old self)
+  claim if @is_steady and succeeds { @snapshot().body(address) == result }
+  claim if fails Fault(_) { @is_steady == old @is_steady }
+  claim if old @is_steady and succeeds and @snapshot().body(address) == result { @is_steady }
+  claim every other: Address {
+    @reads.has(other) == (other == address or (old @reads).has(other))
+  }
+
+  was_steady = @is_steady
+  @read(address) catch Fault(damage) {
+    @is_steady = was_steady
+    fail damage
+  }
 }
 
 // Changes a page, or adds the one after the last. Nothing is saved until `commit`.

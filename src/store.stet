@@ -18,6 +18,8 @@ pub program_only type Store {
   pub readonly pages: Pager,
   // The space map, once something has needed to search it.
   search: FirstFit? = none,
+  // What's wrong with each page that the search has passed over.
+  pub readonly passed_over: List<Fault> = [],
 }
 
 pub spec fn Store.now(self) -> Snapshot { @pages.snapshot() }
@@ -71,6 +73,10 @@ pub fn Store.last_project(edit self) -> u32 {
 
 fn rows_page(number: PageNumber) -> Address { Address { file: :rows, number } }
 
+fn decode_page(number: PageNumber, body: [u8]) -> Page {
+  page.decode(body) else fail pager.damaged_page(rows_page(number), "can't be decoded")
+}
+
 pub fn Store.read_page(edit self, number: PageNumber) -> Page {
   claim @has_only_read(old self)
   claim if succeeds and @pages.is_steady { number <= @now().page_count(:rows) }
@@ -81,14 +87,14 @@ pub fn Store.read_page(edit self, number: PageNumber) -> Page {
     }
   }
 
-  page.decode(@pages.read(rows_page(number)))
-    else fail pager.damaged_page(rows_page(number), "can't be decoded")
+  decode_page(number, @pages.read(rows_page(number)))
 }
 
 fn Store.write_page(edit self, number: PageNumber, contents: Page) {
   spec before = (old self).now()
   claim @pages.follows(old @pages)
   claim @keeps_reservations(old self, number) and (@search is none) == (old @search is none)
+  claim if succeeds { number <= @now().page_count(:rows) }
   claim if succeeds and @pages.is_steady {
     has_same_directory(@now(), before) and every other: PageNumber {
       every id: ProjectId {
@@ -139,26 +145,65 @@ fn Store.set_first_page(edit self, id: ProjectId, first: PageNumber?) {
   page_list.set(edit @pages, :directory, id, first else 0)
 }
 
-// Returns the first page that has this much room, and adds an empty one if none does.
-fn Store.find_room(edit self, needed: Int) -> PageNumber {
+// Reads a page that the space map says has this much room.
+fn Store.read_offered(edit self, number: PageNumber, room: u32) -> Page {
+  claim @has_only_read(old self)
+  claim if succeeds and room > 0 { has_room(result, room, @now().space) }
+  claim if succeeds and @pages.is_steady { is_on_page(@now(), number, result) }
+
+  contents = decode_page(number, @pages.probe(rows_page(number)))
+
+  // An old copy of the page has a good checksum.
+  if contents.room(@pages.space()) != room {
+    fail pager.damaged_page(rows_page(number), "doesn't have the room that the space map says")
+  }
+
+  contents
+}
+
+// Returns the first page that has this much room and isn't damaged, with what's on it. It adds an
+// empty one if there's none.
+fn Store.find_room(edit self, needed: Int) -> (PageNumber, Page) {
+  require 0 < needed <= @pages.space()
   spec before = (old self).now()
   claim @pages.follows(old @pages)
+  claim if succeeds { has_room(result.1, needed, before.space) }
+  claim if succeeds { result.0 <= @now().page_count(:rows) and @search is not none }
   claim if succeeds {
-    @search is not none
-      and not (old self).is_reserved(result)
-      and @keeps_reservations(old self, none)
+    not (old self).is_reserved(result.0) and @keeps_reservations(old self, none)
   }
 
   claim if succeeds and @pages.is_steady {
-    has_same_rows(@now(), before) and has_same_directory(@now(), before)
+    has_same_rows(@now(), before)
+      and has_same_directory(@now(), before)
+      and is_on_page(@now(), result.0, result.1)
   }
 
   if @search is none { @search = FirstFit(@rooms()) }
-  if @search is some(search) and search.find(needed) is some(index) { return PageNumber(index + 1) }
+  while @search is some(search) and search.find(needed) is some(index) {
+    invariant @search is not none and @keeps_reservations(old self, none)
+    invariant @pages.has_only_read(old @pages)
 
-  number = PageNumber.of(Int(@pages.page_count(:rows)) + 1) else fail Fault.out_of_numbers
-  @write_page(number, Page())
-  number
+    (number, room) = (PageNumber(index + 1), search.room(index))
+
+    // Then it's the space map that's wrong.
+    if number > @pages.page_count(:rows) {
+      fail pager.damaged_page(rows_page(number), "is missing")
+    }
+
+    contents = @read_offered(number, room) catch Fault(damage) {
+      // The stored map is left as it is, so the page is used again if it's mended.
+      if edit @search is some(rooms) { rooms.set(index, 0) }
+      @passed_over.push(damage)
+      continue
+    }
+
+    return (number, contents)
+  }
+
+  added = PageNumber.of(Int(@pages.page_count(:rows)) + 1) else fail Fault.out_of_numbers
+  @write_page(added, Page())
+  (added, Page())
 }
 
 spec fn are_placed(pages: Snapshot, id: ProjectId, found: [Placed], chain: [PageNumber]) -> Bool {
@@ -266,12 +311,8 @@ fn Store.lodge(edit self, take segment: Segment) -> PageNumber {
   }
 
   space = @pages.space()
-  number = @find_room(min(segment.size() + page.headroom(space), space))
-  var contents = @read_page(number)
-  if contents.room(space) < segment.size() {
-    fail pager.damaged_page(rows_page(number), "has less room than the space map says")
-  }
-
+  (number, found) = @find_room(min(segment.size() + page.headroom(space), space))
+  var contents = found
   @set_first_page(segment.project, number)
 
   // allow(slow-guard): it only adds up the segments of one page
@@ -353,11 +394,7 @@ fn Store.save_divided(
       }
     }
 
-    number = @find_room(@pages.space())
-    if not @read_page(number).segments.is_empty() {
-      fail pager.damaged_page(rows_page(number), "has less room than the space map says")
-    }
-
+    (number, _) = @find_room(@pages.space())
     @set_room(number, 0)
     to.push(number)
   }

@@ -216,6 +216,12 @@ test "a damaged page of rows stops no save of a project that's elsewhere, and is
     model[index] = project
   }
 
+  // It names only damaged pages, each once.
+  named = damaged.count(number => {
+    writer.passed_over.any(fault => fault.message().contains("page {number} of rows"))
+  })
+
+  expect writer.passed_over.size == named
   expect writer.commit() is none
   change_and_checkpoint([])
 
@@ -229,4 +235,31 @@ test "a damaged page of rows stops no save of a project that's elsewhere, and is
 
   expect audit.check(edit reader).projects == model.count(kept => kept is not none)
   for at, expected in model { expect reader.fetch(ProjectId(at + 1)) == expected }
+}
+
+test "an old copy of a page is passed over, whether it has more room than it should or less" {
+  pager.create("s", 512)
+  change_and_checkpoint([(0, [4]), (1, [12]), (2, [10, 10]), (2, [])])
+  earlier = io.read("s/rows")
+  change_and_checkpoint([(0, [each(Count(1), 5)])])
+  io.save("s/rows", earlier)
+
+  // Page 2 is the next that has room, though pages 3 and 4 have more.
+  var store = open("s", :writing)
+  _ = store.save(4, kitchen([]))
+  expect store.pages_of(4) == [2]
+  expect store.passed_over
+    == [Fault.damaged("page 1 of rows doesn't have the room that the space map says")]
+}
+
+test "a page that can't be decoded is passed over, and one that the store doesn't have isn't" {
+  pager.create("s", 512)
+  change_and_checkpoint([(0, [1])])
+  var pages = pager.open("s", :writing)
+  pages.write(rows_page(1), [1, 2, 3])
+  page_list.set(edit pages, :space, 2, 506)
+
+  var store = Store { pages }
+  expect store.save(2, kitchen([])) fails Fault.damaged("page 2 of rows is missing")
+  expect store.passed_over == [Fault.damaged("page 1 of rows can't be decoded")]
 }
