@@ -1,5 +1,6 @@
 import file_details
 import system { FakeDisk }
+import tasks
 
 with Fs, Disk, FileInfo, FileControl = FakeDisk.new()
 
@@ -231,4 +232,31 @@ test "a power cut while recovering from a failed sync leaves all of the commit o
   checkpoint_now() catch _ {}
   Disk.restart(each(0..10))
   expect bodies() == ["old", "old"] or bodies() == ["new", "new"]
+}
+
+// A command that asks for its turn at `asked`, and keeps it for `length`.
+data Visit { access: Access, asked: Duration, length: Duration }
+data Turn { began: Duration, ended: Duration }
+
+fn take_turns(visits: [Visit]) -> List<Turn> {
+  create("s", 512)
+  start = Clock.monotonic()
+  tasks.map(visits, visit => {
+    _ = tasks.sleep(visit.asked)
+    _pager = open("s", visit.access)
+    began = Clock.monotonic() - start
+    _ = tasks.sleep(visit.length)
+    Turn { began, ended: Clock.monotonic() - start }
+  })
+}
+
+// For six seconds, another starts every 50 ms.
+fn stream_of(access: Access, length: Duration) -> List<Visit> {
+  List.filled_by(120, at => Visit { access, asked: at * 50ms, length })
+}
+
+test "reads that keep coming hold an edit up only until those already running have ended" {
+  writer = Visit { access: :writing, asked: 75ms, length: 1ms }
+  turns = take_turns([writer] + stream_of(:reading, 100ms))
+  expect 150ms <= turns[0].began <= 155ms
 }
