@@ -1,4 +1,5 @@
 import file_details
+import sim
 import system { FakeDisk }
 import tasks
 
@@ -239,6 +240,7 @@ data Visit { access: Access, asked: Duration, length: Duration }
 data Turn { began: Duration, ended: Duration }
 
 fn take_turns(visits: [Visit]) -> List<Turn> {
+  sim.set_max_delay(0ms)  // So a command takes no time but its own length.
   create("s", 512)
   start = Clock.monotonic()
   tasks.map(visits, visit => {
@@ -259,4 +261,35 @@ test "reads that keep coming hold an edit up only until those already running ha
   writer = Visit { access: :writing, asked: 75ms, length: 1ms }
   turns = take_turns([writer] + stream_of(:reading, 100ms))
   expect 150ms <= turns[0].began <= 155ms
+}
+
+type Ticks = Int where 0 <= it <= 9
+
+test "no read overtakes or overlaps an edit, and reads wait for nothing else" (
+  drawn: [(Access, Ticks, Ticks); 6],
+) {
+  visits = drawn.map(((access, asked, length)) => {
+    Visit { access, asked: asked * 10ms, length: (length + 1) * 10ms }
+  })
+
+  turns = take_turns(visits)
+  for at, visit in visits {
+    var is_behind_an_edit = false
+    for other, writer in visits {
+      if other == at or writer.access is :reading { continue }
+      is_after = turns[at].began >= turns[other].ended
+      expect is_after or turns[at].ended <= turns[other].began
+      if visit.access is :reading and writer.asked < visit.asked { expect is_after }
+      if writer.asked <= visit.asked <= turns[other].ended { is_behind_an_edit = true }
+    }
+
+    if visit.access is :reading and not is_behind_an_edit { expect turns[at].began == visit.asked }
+  }
+}
+
+test "edits that keep coming don't shut a read out until they stop" {
+  reader = Visit { access: :reading, asked: 175ms, length: 1ms }
+  edits = List.filled_by(2, at => Visit { access: :writing, asked: at * 1ms, length: 50ms })
+  turns = take_turns([reader] + edits + stream_of(:writing, 49ms))
+  expect turns[0].began < 3s
 }
