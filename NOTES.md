@@ -4,8 +4,6 @@
 - If a page of rows doesn't have the room that the space map says, either could be an old copy, and
   an edit can't tell which. Is that a damaged page, or other damage? It's taken as a damaged page and
   passed over, since that keeps rule 9 and loses nothing. `check` still reports it.
-- Should a waiting edit go ahead of new readers? It doesn't, so reads that keep overlapping, such as
-  several scripts that run `list` in a loop, hold it up for as long as they last.
 
 ## Rules that must always hold
 1. A project that's small enough for one page is kept on one page.
@@ -23,6 +21,7 @@
 9. A damaged page of rows never stops a new project being added, or one that's on other pages being
    listed, fetched or edited. No edit puts rows on that page. An old copy of a page only counts if
    it's noticed.
+10. Reads that keep coming never keep an edit waiting for good, and no read sees half an edit.
 
 ## Other rules
 - A project has a customer and a note, a design has a title, and a cabinet has a code, a unit price,
@@ -43,7 +42,9 @@
   a neighbor out, though a later line would have made room.
 - An edit or a batch reports one move for each project that was there before, and is on other pages
   afterward.
-- A command waits while another is editing the store. Commands that only read run side by side.
+- `checkpoint` takes its turn as an edit does, and so does a read that has to finish a recovery.
+- A command that's suspended while it waits keeps its place, and holds up those that wait for it.
+  One that has waited for ten seconds says so on standard error.
 - An edit that's killed, or says that it may or may not be saved, is made whole or not at all.
   Repeating an `add` that was made adds a second row, so fetch the project first.
 - Whatever a command shows is durable. So after a crash, even a fetch may have to finish the

@@ -1,7 +1,8 @@
 // These tests run the real main on a simulated machine.
+import sim
 import server/scenarios {
   CommandResult, check_all_or_nothing, check_concurrent, power_loss, read_file_bytes, remove_file,
-  run_command, start_command, write_file,
+  run_command, start_command, wait, write_file,
 }
 
 // Runs a command that has to succeed, and returns what it printed.
@@ -574,4 +575,32 @@ test "two commands at once act as if one ran after the other" (
 ) with scenarios {
   set_time_limit(120s)
   with_showroom(() => check_concurrent(first.arguments, second.arguments, reads: state))
+}
+
+test "a read waits behind a waiting edit, but not once that's killed" with scenarios {
+  with_store(() => {
+    operation = each(1..=30)
+    (slow_read, was_waiting) = sim.pause_at_file_operation(
+      operation,
+      1m,
+      () => run_command("s list"),
+      _ => {
+        writer = start_command("s project set 1 --customer Bo")
+        wait(100ms)
+        reader = start_command("s fetch 1")
+        wait(100ms)
+        is_waiting = writer.exit_code() is none
+        expect (reader.exit_code() is none) == is_waiting
+
+        writer.signal(:kill)
+        expect reader.wait_for_exit(100ms) == 0
+        expect reader.stdout().starts_with("project 1: {if is_waiting { "Ada" } else { "Bo" }} ")
+        is_waiting
+      },
+    )
+
+    expect slow_read.exit_code == 0
+    if operation == 10 { expect was_waiting == true }
+    if operation == 30 { expect was_waiting is none }  // So no operation was left out.
+  })
 }

@@ -2,8 +2,12 @@
 //
 // A commit appends the new pages to the redo log and syncs it, and a read prefers the log's copy of
 // a page. The page files only change at a checkpoint, which can be repeated until it has finished.
+part turns
+
+import clock { Timer }
 import crc
 import io
+import system { Disk }
 import ./page { PageNumber, Space }
 import ./redo { Address, Image, PageFile, PageSize }
 
@@ -144,7 +148,7 @@ pub fn open(folder: Path, access: Access) -> Pager {
     }
   }
 
-  lock = io.lock("{folder}/", shared: access is :reading) catch io.Error { reason: :missing, .. } {
+  lock = wait_for_turn(folder, access) catch io.Error { reason: :missing, .. } {
     fail Fault.no_store
   }
 

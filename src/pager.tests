@@ -265,7 +265,7 @@ test "reads that keep coming hold an edit up only until those already running ha
 
 type Ticks = Int where 0 <= it <= 9
 
-test "no read overtakes or overlaps an edit, and reads wait for nothing else" (
+test "an edit overlaps nobody, nobody overtakes it or is overtaken by it, and reads share" (
   drawn: [(Access, Ticks, Ticks); 6],
 ) {
   visits = drawn.map(((access, asked, length)) => {
@@ -279,7 +279,8 @@ test "no read overtakes or overlaps an edit, and reads wait for nothing else" (
       if other == at or writer.access is :reading { continue }
       is_after = turns[at].began >= turns[other].ended
       expect is_after or turns[at].ended <= turns[other].began
-      if visit.access is :reading and writer.asked < visit.asked { expect is_after }
+      if writer.asked < visit.asked { expect is_after }
+      if writer.asked > visit.asked { expect not is_after }
       if writer.asked <= visit.asked <= turns[other].ended { is_behind_an_edit = true }
     }
 
@@ -291,5 +292,14 @@ test "edits that keep coming don't shut a read out until they stop" {
   reader = Visit { access: :reading, asked: 175ms, length: 1ms }
   edits = List.filled_by(2, at => Visit { access: :writing, asked: at * 1ms, length: 50ms })
   turns = take_turns([reader] + edits + stream_of(:writing, 49ms))
-  expect turns[0].began < 3s
+
+  // It's behind six edits, which take 296 ms.
+  expect 296ms <= turns[0].began <= 310ms
+}
+
+test "a store that can't be written can be read" {
+  make_used_store(true)
+  for name in io.list_names("s") { file_details.chmod("s/{name}", 0x124) }
+  file_details.chmod("s", 0x16d)
+  expect bodies() == ["new", "old"]
 }
