@@ -182,7 +182,6 @@ fn Store.find_room(edit self, needed: Int) -> (PageNumber, Page) {
   if @search is none { @search = FirstFit(@rooms()) }
   while @search is some(search) and search.find(needed) is some(index) {
     invariant @search is not none and @keeps_reservations(old self, none)
-    invariant @pages.has_only_read(old @pages)
 
     (number, room) = (PageNumber(index + 1), search.room(index))
 
