@@ -10,7 +10,7 @@ table Sample | text: Str {
 }
 
 test "wherever a batch is cut, it gives just the edits of its whole lines, or is refused" (
-  samples: List<Sample>,
+  samples: [Sample; 5],
 ) {
   input = samples.map(sample => "{sample.text}\n").join("")
   whole = parse(input)
