@@ -1,9 +1,9 @@
 # Notes
 
 ## Open questions
-- If a page of rows doesn't have the room that the space map says, either could be an old copy, and
-  an edit can't tell which. Is that a damaged page, or other damage? It's taken as a damaged page and
-  passed over, since that keeps rule 9 and loses nothing. `check` still reports it.
+- If the disk fails once a copy is whole, but before its log is empty, is that a success? It's taken
+  as a failure: the command says that the copy is whole and exits with 3. An edit would warn and exit
+  with 0, but a copy's log is meant to be empty, and a backup script should hear of a failing disk.
 
 ## Rules that must always hold
 1. A project that's small enough for one page is kept on one page.
@@ -22,6 +22,10 @@
    listed, fetched or edited. No edit puts rows on that page. An old copy of a page only counts if
    it's noticed.
 10. Reads that keep coming never keep an edit waiting for good, and no read sees half an edit.
+11. A copy has every quote just as it was at one moment, or isn't a store at all. Only `--salvage`
+    leaves anything out, and never without saying so, within README.md's limits on noticing damage.
+12. Every copy passes `check`, and keeps each project that fits one of its pages on one page.
+13. Copying never changes a quote in the original, or writes to a store whose log is damaged.
 
 ## Other rules
 - A project has a customer and a note, a design has a title, and a cabinet has a code, a unit price,
@@ -53,18 +57,34 @@
 - A damaged project can't be fetched, edited or removed.
 - A page of rows is passed over if it has a wrong checksum, is cut off, can't be decoded or doesn't
   have the room that the space map says. Nothing is saved about that, so each edit that would have
-  used the page warns again, and a page that's mended is used again.
+  used the page warns again, and a page that's mended is used again. Edits pass over a page that has
+  the wrong room though it may be the space map that's the old copy.
 - A read that the disk itself fails still stops an edit, as does a damaged page of the directory or
   the space map that the edit needs.
 - `list` says that a project can't be read whenever its fetch would exit with 3. That takes in a
   failing disk, and a removed project whose page of the directory is damaged. It then exits with 3
   even if its output was lost too, and gives both reasons.
-- A damaged or missing log stops every command. There's no command to salvage a store.
+- A damaged log stops every command but `copy --salvage`, and a missing one stops that too.
 - The receipt isn't synced, and an old copy of a page or a log isn't always noticed. README.md gives
   both limits.
 - A store with no `receipt` file is valid, and gets one from its next edit. So removing that file
   accepts the loss of a damaged log's end.
 - `init` can use a folder that has other files. It's refused, and changes nothing, if there's a
   `log`, or if a file that has one of a store's other names isn't empty.
-- Empty pages are used again, but the files never shrink.
+- Empty pages are used again, but the files never shrink. A copy has no empty pages.
+- `copy` refuses a FOLDER that `init` would before it looks at the original, and makes no folder
+  until it has read the original. With no store to copy, it exits with 1 as `check` does.
+- A copy that's killed, or whose disk fails, leaves only files that `init` and `copy` accept, or else
+  the whole copy. That may still be in its log, until a checkpoint.
+- `--salvage` prints what's lost before it makes the copy, so no failure leaves a copy whose losses
+  weren't said (rule 11). If that output is lost, it gives those lines on standard error and goes on.
+- For `--salvage`, a page is damaged if it's cut off, has a wrong checksum, can't be decoded or can't
+  be read for any reason, even a lack of permission. A page that's in the log doesn't need its file.
+  A log that the disk won't read to its end is damaged from there, and a receipt that it won't read
+  counts as none.
+- A project whose page of the directory is damaged is lost if the pages of rows have any part of it
+  twice, or one too many, since either could be an old copy.
+- A project that's on a page of rows, but that a readable page of the directory doesn't have, is
+  lost. Its number counts as used.
+- `--salvage` finishes the recovery of a sound log as any read does, but goes on if it can't.
 - The disk is trusted not to spoil bytes beside those that were being written when the power failed.
