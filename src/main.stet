@@ -180,6 +180,10 @@ fn main() -> u8 {
         exit_store_failed,
         "the edit may or may not be saved, so look before you repeat it: {failed.cause}",
       )
+      pager.Untidy(failed) => report_error(
+        exit_store_failed,
+        "the new store is whole, but needs a checkpoint to empty its log: {failed.cause}",
+      )
       io.Error(error) => report_error(exit_store_failed, "{error}")
       Incomplete(listing) => {
         _ = print(listing.output)

@@ -33,6 +33,9 @@ pub fn Fault.message(self) -> Text {
 // which.
 pub data Unconfirmed { cause: io.Error }
 
+// A new store is whole and durable, but its pages couldn't all be moved out of its log.
+pub data Untidy { cause: io.Error }
+
 pub type Access = reading | writing
 
 // One turn at a store. Readers share their turns, and a writer has its own.
@@ -42,6 +45,7 @@ pub program_only type Pager {
   // One for each PageFile.
   files: List<io.File>,
   header: redo.Header,
+  // This is 0 until a new store is published.
   log_size: Size,
   // The pages that are newer in the log than in their files.
   logged: Map<Address, List<u8>> = Map(),
@@ -122,18 +126,49 @@ fn used_file(folder: Path) -> Text? {
   none
 }
 
-pub fn create(folder: Path, page_size: PageSize) {
-  io.make_folders(folder)
-  _lock = io.lock("{folder}/")
+// Fails unless a store can be made in this folder without writing over anything.
+pub fn check_vacant(folder: Path) {
+  // The log is looked for last, since a store that's being made meanwhile gets that first.
+  used = used_file(folder)
   if io.exists(log_path(folder)) { fail Fault.already_exists }
-  if used_file(folder) is some(name) { fail Fault.in_the_way(name) }
-
-  for file in PageFile.all { _ = io.open_to_write(file_path(folder, file)) }
-  _ = open_receipt(folder)
-
-  // The log comes last, since it's what makes the folder a store.
-  io.save(log_path(folder), redo.begin(redo.Header { page_size, salt: new_salt() }))
+  if used is some(name) { fail Fault.in_the_way(name) }
 }
+
+// Begins the first turn at a new store. The folder only gets empty files, and isn't a store until
+// `publish` ends that turn.
+pub fn prepare(folder: Path, page_size: PageSize) -> Pager {
+  io.make_folders(folder)
+  lock = io.lock("{folder}/")
+  check_vacant(folder)
+
+  var files = List<io.File>()
+  for file in PageFile.all { files.push(io.open_to_write(file_path(folder, file))) }
+  _ = open_receipt(folder)
+  header = redo.Header { page_size, salt: new_salt() }
+  Pager { folder, _lock: lock, files, header, log_size: 0, page_counts: header.page_counts }
+}
+
+// Makes a prepared folder a store, with all of this turn's pages or not at all. It's the log that
+// makes a folder a store, so that's saved in one step with the pages in it, and then emptied.
+pub fn Pager.publish(take self) {
+  if @log_size != 0 { panic("only a new store is published") }
+
+  var log = redo.begin(@header)
+  if not @staged.is_empty() { log.append(@record_at(log.size)) }
+  io.save(log_path(@folder), log)
+  if @staged.is_empty() { return }
+
+  @log_size = log.size
+  @logged = replace(edit @staged, Map())
+  {
+    @seal(io.open_to_write(log_path(@folder), create: false))
+    @checkpoint()
+  } catch cause {
+    fail Untidy { cause }
+  }
+}
+
+pub fn create(folder: Path, page_size: PageSize) { prepare(folder, page_size).publish() }
 
 pub fn open(folder: Path, access: Access) -> Pager {
   // Recovery doesn't change a page file until the log that it's working from is durable.
@@ -355,6 +390,16 @@ fn write_durably(file: io.File, at: Size, data: [u8]) {
   file.sync()
 }
 
+fn Pager.record_at(self, at: Size) -> List<u8> {
+  redo.record(@header.salt, at, @staged.map((address, body) => Image { address, body }))
+}
+
+// Notes that the whole log is durable.
+fn Pager.seal(self, log: io.File) {
+  log.write_at(@log_size, redo.seal(@header.salt, @log_size))
+  open_receipt(@folder).write_at(0, redo.receipt(@header.salt, @log_size))
+}
+
 // Ends a writer's turn, and makes its changes durable. If this fails, all or none of them are made.
 // If it returns an error, they're safe in the log, and only the tidying after that failed.
 pub fn Pager.commit(take self) -> io.Error? {
@@ -387,19 +432,13 @@ pub fn Pager.commit(take self) -> io.Error? {
   log = io.open_to_write(log_path(@folder), create: true)
   if @staged.is_empty() { return none }
 
-  record =
-    redo.record(@header.salt, @log_size, @staged.map((address, body) => Image { address, body }))
+  record = @record_at(@log_size)
   write_durably(log, @log_size, record) catch cause { fail Unconfirmed { cause } }
 
   @log_size += record.size
   for address, body in replace(edit @staged, Map()) { @logged[address] = body }
   var warning: io.Error? = none
-  {
-    log.write_at(@log_size, redo.seal(@header.salt, @log_size))
-    open_receipt(@folder).write_at(0, redo.receipt(@header.salt, @log_size))
-  } catch e {
-    warning = e
-  }
+  @seal(log) catch e { warning = e }
 
   if @log_size > max_log_pages * @header.page_size {
     @checkpoint() catch e { return e }

@@ -235,6 +235,42 @@ test "a power cut while recovering from a failed sync leaves all of the commit o
   expect bodies() == ["old", "old"] or bodies() == ["new", "new"]
 }
 
+fn publish_pages(count: Int, body: Str) {
+  var pager = prepare("s", 512)
+  for number in 1..=count { pager.write(at(number), body.bytes) }
+  pager.publish()
+}
+
+test "a new store can begin with pages, which are in their files" {
+  publish_pages(3, "first")
+  expect bodies() == ["first", "first", "first"]
+  expect io.read("s/rows").size == 3 * 512 and io.read("s/log").size < 100
+}
+
+test "a new store has all of its first pages or isn't one, through a failure and a power cut" {
+  body = "x".repeat(500)
+  step = each(0..45)
+  if each(true, false) { Disk.power_loss_after = step } else { Disk.failing_changes = [step] }
+  var is_acknowledged = false
+  {
+    publish_pages(12, body)
+    is_acknowledged = true
+  } catch _ {}
+
+  if step == 44 { expect is_acknowledged }  // So no step was left out.
+  Disk.failing_changes = []
+  Disk.restart(each(0..6))
+  _ = bodies() catch Fault.no_store {
+    expect not is_acknowledged
+    publish_pages(12, body)
+    []
+  }
+
+  expect bodies() == List.filled(12, body)
+  checkpoint_now()
+  expect bodies() == List.filled(12, body)
+}
+
 // A command that asks for its turn at `asked`, and keeps it for `length`.
 data Visit { access: Access, asked: Duration, length: Duration }
 data Turn { began: Duration, ended: Duration }
