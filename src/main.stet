@@ -7,6 +7,7 @@ import io
 import system
 import ./audit
 import ./batch
+import ./copying
 import ./edits { CabinetEdit, DesignEdit, Edit, ProjectEdit, Ref }
 import ./page { ProjectId }
 import ./pager
@@ -19,21 +20,27 @@ import ./store
 data Options { store: cli.File, command: Command }
 
 type Command =
-  | init(Init)            // make an empty store
+  | init(Init)  // make an empty store
   | project(ProjectEdit)  // add, change or remove a project
-  | design(DesignEdit)    // add, duplicate, rename or remove a design
+  | design(DesignEdit)  // add, duplicate, rename or remove a design
   | cabinet(CabinetEdit)  // add, change, move or remove a cabinet
-  | batch                 // make all the edits on standard input, or none of them
-  | fetch(project: Ref)   // print a whole project, and the pages that it took
-  | list                  // print a line for each project
-  | pages                 // print which projects are on each page
-  | check                 // read the whole store, and report any damage
-  | checkpoint            // copy the redo log's pages to their files, and empty it
+  | batch  // make all the edits on standard input, or none of them
+  | fetch(project: Ref)  // print a whole project, and the pages that it took
+  | list  // print a line for each project
+  | pages  // print which projects are on each page
+  | check  // read the whole store, and report any damage
+  | checkpoint  // copy the redo log's pages to their files, and empty it
+  | copy_to(folder: cli.File, CopyOptions)  // make a new, packed store that has the same projects
 
 data Init {
   page_size: PageSize = 4096,  // in bytes
 }
 
+data CopyOptions {
+  page_size: PageSize?,  // in bytes, if not the original's
+}
+
+Command is cli.Cli { copy_to as "copy" }
 Options is cli.Cli { store as "STORE", command as "COMMAND" }
 
 const exit_refused: u8 = 1
@@ -99,6 +106,12 @@ fn checkpoint(folder: Path) -> Text {
   "the log is empty\n"
 }
 
+fn copy_store(original: Path, folder: Path, options: CopyOptions) -> Text {
+  pager.check_vacant(folder)
+  contents = copying.read(original)
+  report.copied(copying.write(folder, options.page_size else contents.page_size, contents.projects))
+}
+
 fn finish(take session: edits.Session, take output: Text) -> Text {
   committed = session.commit()
   for move in committed.moves { output.add(report.move(move)) }
@@ -147,6 +160,7 @@ fn run(folder: Path, command: Command) -> Text {
     :pages => list_pages(folder)
     :check => check(folder)
     :checkpoint => checkpoint(folder)
+    :copy_to(target, options) => copy_store(folder, target.path(), options)
   }
 }
 

@@ -1,8 +1,8 @@
 // These tests run the real main on a simulated machine.
 import sim
 import server/scenarios {
-  CommandResult, check_all_or_nothing, check_concurrent, power_loss, read_file_bytes, remove_file,
-  run_command, start_command, wait, write_file,
+  CommandResult, check_all_or_nothing, check_concurrent, power_loss, read_file, read_file_bytes,
+  remove_file, run_command, start_command, wait, write_file,
 }
 
 // Runs a command that has to succeed, and returns what it printed.
@@ -602,5 +602,155 @@ test "a read waits behind a waiting edit, but not once that's killed" with scena
     expect slow_read.exit_code == 0
     if operation == 10 { expect was_waiting == true }
     if operation == 30 { expect was_waiting is none }  // So no operation was left out.
+  })
+}
+
+// Makes the store that the ticket's cases begin with, and copies it to `backup`.
+fn with_backup(scene: fn()) {
+  scenarios.run(main, autostart: false, () => {
+    _ = quotes("init --page-size 512")
+    _ = quotes(
+      "batch",
+      """
+        project add "Mill Lane"
+        design add 1 Oak
+        cabinet add 1 1 B600 189.50 --quantity 2
+        cabinet add 1 1 W300 75 --line 1
+        design duplicate 1 1 Ash
+        design remove 1 2
+        project add "Hill House"
+        design add 2 Gloss
+        cabinet add 2 1 T600 1249.00 --note {"x".repeat(400)}
+        design duplicate 2 1 Matt
+        project add "The Forge"
+        project add Gone
+        project remove 4
+
+        """,
+    )
+    expect quotes("copy backup") == "copied: 3 projects, 3 designs, 4 cabinets, 3 pages\n"
+    scene()
+  })
+}
+
+fn printed(output: Str) -> CommandResult { CommandResult { stdout: output } }
+
+const no_store = "there's no store in that folder (init makes one)"
+
+test "a copy gives out the numbers that its original would, and has an empty log" with scenarios {
+  with_backup(() => {
+    expect run_command("backup fetch last") == refused("there's no project 4")
+    expect run_command("backup fetch 2").stdout
+      .ends_with("read 3 pages: directory 1, rows 2-3 (0 from the log)\n")
+    script = "project add Barn\ndesign add 1 Elm\ncabinet add 1 last B400 120\n"
+    expect run_command("backup batch", input: script)
+      == printed("added project 5\nadded design 3\nadded cabinet 5\n")
+  })
+}
+
+test "a copy has its original's page size, unless it's given another" with scenarios {
+  with_backup(() => {
+    expect quotes("copy large --page-size 1024")
+      == "copied: 3 projects, 3 designs, 4 cabinets, 2 pages\n"
+    expect run_command("large copy again").exit_code == 0
+    expect read_file_bytes("again/rows")?.size == 2 * 1024
+    expect run_command("s copy odd --page-size 1000").exit_code == 2
+  })
+}
+
+fn stored_files() -> List<List<u8>?> {
+  ["rows", "directory", "space", "log", "receipt"].map(name => read_file_bytes("s/{name}"))
+}
+
+test "copy refuses the folders that init does, and changes nothing" with scenarios {
+  with_backup(() => {
+    for name in ["receipt", "rows"] { write_file("has_{name}/{name}", "mine") }
+    before = stored_files()
+    for folder in ["s", "./s/", "backup", "has_receipt", "has_rows", "has_rows/rows"] {
+      result = run_command("s copy {folder}")
+      expect result.exit_code != 0 and result == run_command("{folder} init")
+    }
+
+    expect stored_files() == before and read_file("has_rows/rows") == "mine"
+    expect run_command("nowhere copy t") == refused(no_store)
+
+    write_file("t/letter", "mine")
+    _ = quotes("copy t")
+    expect read_file("t/letter") == "mine" and stored_files() == before
+  })
+}
+
+test "a store that check fails on isn't copied" with scenarios {
+  with_showroom(() => {
+    _ = quotes("checkpoint")
+    name = each("rows", "directory", "space", "log")
+    if each(true, false) { flip_bit(name, 1) } else { remove_file("s/{name}") }
+    result = run_command("s copy t")
+    expect result.exit_code == 3 and result.stdout == "" and result == run_command("s check")
+    expect run_command("t check") == refused(no_store)
+  })
+}
+
+const copy_state: [Text] = ["s list", "t list", "t fetch 1", "t check"]
+
+test "whatever fails, a copy is whole or isn't a store, and can then be made again" with scenarios {
+  set_time_limit(300s)
+  with_showroom(() => {
+    (listing, before) = (quotes("list"), all_quotes())
+    result = simulate(() => run_command("s copy t"))
+    if each(true, false) { power_loss() }
+    if result.exit_code == 0 {
+      expect run_command("t fetch 1").stdout.ends_with("(0 from the log)\n")
+    } else if run_command("t check") == refused(no_store) {
+      _ = quotes("copy t")
+    }
+
+    // What has been shown is durable.
+    expect run_command("t list") == printed(listing)
+    power_loss()
+    expect run_command("t checkpoint").exit_code == 0
+    expect run_command("t list") == printed(listing)
+    expect run_command("t check") == printed("ok: 3 projects, 4 designs, 22 cabinets, 3 pages\n")
+    expect all_quotes() == before
+  })
+}
+
+test "a copy and another command at once act as if one ran after the other" with scenarios {
+  set_time_limit(300s)
+  other = each("s cabinet move 3 1 2", "s checkpoint", "s copy t", "t init", "t project add Di")
+  with_showroom(() => {
+    if each(true, false) {
+      check_concurrent("s copy t", other, reads: copy_state)
+    } else {
+      check_concurrent(other, "s copy t", reads: copy_state)
+    }
+  })
+}
+
+test "edits wait while a copy reads, but not while it writes, and reads never do" with scenarios {
+  with_showroom(() => {
+    operation = each(1..=120)
+    (copied, was_waiting) = sim.pause_at_file_operation(
+      operation,
+      1m,
+      () => run_command("s copy t"),
+      _ => {
+        expect start_command("s list").wait_for_exit(100ms) == 0
+        is_writing = read_file("t/rows") is not none
+        writer = start_command("s project set 1 --customer Bo")
+        wait(100ms)
+        is_waiting = writer.exit_code() is none
+        expect not (is_writing and is_waiting)
+        is_waiting
+      },
+    )
+
+    expect copied.exit_code == 0
+    if was_waiting == true {
+      expect run_command("t list").stdout.starts_with("project 1: Ada")
+    }
+
+    if operation == 20 { expect was_waiting == true }
+    if operation == 120 { expect was_waiting is none }  // So no operation was left out.
   })
 }

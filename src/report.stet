@@ -82,15 +82,17 @@ pub fn page_use(number: PageNumber, contents: Page, space: Int) -> Text {
   "page {number}: {contents.used()} of {space} bytes: {tenants.join(", ")}\n"
 }
 
-pub fn checked(totals: Totals) -> Text {
-  counts = [
+fn counts(totals: Totals) -> Text {
+  [
     totals.projects.with_noun("project", "projects"),
     totals.designs.with_noun("design", "designs"),
     totals.cabinets.with_noun("cabinet", "cabinets"),
     totals.pages.with_noun("page", "pages"),
-  ]
-  "ok: {counts.join(", ")}\n"
+  ].join(", ")
 }
+
+pub fn checked(totals: Totals) -> Text { "ok: {counts(totals)}\n" }
+pub fn copied(totals: Totals) -> Text { "copied: {counts(totals)}\n" }
 
 pub fn move(made: Move) -> Text {
   "project {made.project} moved from {pages(made.from)} to {pages(made.to)}\n"

@@ -11,7 +11,7 @@ import ./page { Page, PageNumber, ProjectId, Segment }
 import ./page_list
 import ./pager { Fault, Pager, Snapshot }
 import ./project { Project }
-import ./redo { Address }
+import ./redo { Address, PageSize }
 import ./rows
 
 pub program_only type Store {
@@ -55,6 +55,14 @@ pub fn Store.commit(take self) -> io.Error? {
 
   (take @pages).commit()
 }
+
+// Begins an empty store, as `pager.prepare` does.
+pub fn prepare(folder: Path, page_size: PageSize) -> Store {
+  Store { pages: pager.prepare(folder, page_size) }
+}
+
+// Works as `Pager.publish` does.
+pub fn Store.publish(take self) { (take @pages).publish() }
 
 // The most bytes of rows that a project can have on one page.
 pub fn Store.capacity(self) -> Size { @pages.space() - page.segment_header_size }
