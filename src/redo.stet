@@ -36,6 +36,7 @@ pub type Ending =
   | clean
   | torn      // A writer stopped partway through a record, which doesn't count.
   | unsealed  // The last record is whole and counts, but it may not be on the disk yet.
+  | damaged   // What follows the last whole record was whole once, and may have had more edits.
 
 pub data Contents {
   header: Header,
@@ -110,13 +111,14 @@ fn read_header(log: [u8]) -> Contents? {
   Contents { header, end: log_mark.size + frame_header_size + payload.size }
 }
 
-pub fn parse(log: [u8], latest_receipt: [u8] = []) -> Contents {
+// Reads as far as the last whole record before any damage. It only fails if the header is damaged.
+pub fn parse_to_damage(log: [u8], latest_receipt: [u8] = []) -> Contents {
   var contents = read_header(log) else fail Damaged { at: 0 }
   salt = contents.header.salt
   while contents.end < log.size {
     contents.ending = :torn
     payload = payload_at(log, salt, contents.end) else break
-    commit = bytes.try_decode<Commit>(payload) else fail Damaged { at: contents.end }
+    commit = bytes.try_decode<Commit>(payload) else return Contents { ..contents, ending: :damaged }
     contents.images.append(commit.images)
     contents.end += frame_header_size + payload.size
 
@@ -127,10 +129,13 @@ pub fn parse(log: [u8], latest_receipt: [u8] = []) -> Contents {
     contents.ending = :clean
   }
 
-  if has_seal_from(log, salt, contents.end) { fail Damaged { at: contents.end } }
-  if synced_size(latest_receipt, salt) is some(size) and size > contents.end {
-    fail Damaged { at: contents.end }
-  }
+  is_cut_short = synced_size(latest_receipt, salt) is some(size) and size > contents.end
+  if is_cut_short or has_seal_from(log, salt, contents.end) { contents.ending = :damaged }
+  contents
+}
 
+pub fn parse(log: [u8], latest_receipt: [u8] = []) -> Contents {
+  contents = parse_to_damage(log, latest_receipt)
+  if contents.ending is :damaged { fail Damaged { at: contents.end } }
   contents
 }

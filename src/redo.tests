@@ -98,3 +98,29 @@ test "a receipt that's old, torn or another log's doesn't condemn a torn write" 
     }
   }
 }
+
+test "a damaged log can be read as far as its last whole commit before the damage" {
+  Sample { log, record_ends, .. } = sample()
+  latest = receipt(7, record_ends[1])
+  for at in 0..log.size {
+    var changed = copy log
+    changed[at] ^= 0x10
+    for spoiled in [changed, copy log[..at]] {
+      if at < begin(header).size {
+        expect parse_to_damage(spoiled, latest) fails Damaged { at: 0 }
+        continue
+      }
+
+      contents = parse_to_damage(spoiled, latest)
+      whole_count = record_ends.count(end => end <= at)
+      expect contents.images == commits()[..whole_count].flat_map(images => images)
+      expect (contents.ending is :damaged) == (whole_count < 2)
+    }
+  }
+}
+
+test "a record that has a good checksum but can't be decoded is damage" {
+  log = sample().log
+  contents = parse_to_damage(log + frame(7, log.size, [0xff]))
+  expect contents == Contents { ..parse(log), ending: :damaged }
+}
