@@ -2,7 +2,7 @@
 //
 // A commit appends the new pages to the redo log and syncs it, and a read prefers the log's copy of
 // a page. The page files only change at a checkpoint, which can be repeated until it has finished.
-part turns
+part remains, turns
 
 import clock { Timer }
 import crc
@@ -170,6 +170,24 @@ pub fn Pager.publish(take self) {
 
 pub fn create(folder: Path, page_size: PageSize) { prepare(folder, page_size).publish() }
 
+// What it means that this folder has no log.
+fn no_log(folder: Path) -> Fault {
+  name = used_file(folder) else return :no_store
+  :damaged("it has a {name} file, but no log")
+}
+
+fn damaged_log(damage: redo.Damaged) -> Fault {
+  :damaged("the log can't be read from byte {damage.at}")
+}
+
+// Pages only reach their files from the log. So a longer file means that this log is an old one,
+// and a checkpoint would cut that file's newer pages off.
+fn check_log_knows(file: PageFile, size: Size, page_count: u32, page_size: PageSize) {
+  if size > Int(page_count) * page_size {
+    fail Fault.damaged("{file.name} has pages that the log doesn't know of")
+  }
+}
+
 pub fn open(folder: Path, access: Access) -> Pager {
   // Recovery doesn't change a page file until the log that it's working from is durable.
   claim before Pager.checkpoint(_) {
@@ -183,18 +201,11 @@ pub fn open(folder: Path, access: Access) -> Pager {
     }
   }
 
-  lock = wait_for_turn(folder, access) catch io.Error { reason: :missing, .. } {
-    fail Fault.no_store
-  }
-
-  log = io.read(log_path(folder)) catch io.Error { reason: :missing, .. } {
-    name = used_file(folder) else fail Fault.no_store
-    fail Fault.damaged("it has a {name} file, but no log")
-  }
-
+  lock = wait_for_turn(folder, access)
+  log = io.read(log_path(folder)) catch io.Error { reason: :missing, .. } { fail no_log(folder) }
   receipt = io.read(receipt_path(folder)) catch io.Error { reason: :missing, .. } { List<u8>() }
   redo.Contents { header, images, end, ending } = redo.parse(log, receipt) catch e {
-    fail Fault.damaged("the log can't be read from byte {e.at}")
+    fail damaged_log(e)
   }
 
   if access is :reading and ending is :unsealed {
@@ -225,12 +236,8 @@ pub fn open(folder: Path, access: Access) -> Pager {
     pager.logged[image.address] = image.body
   }
 
-  // Pages only reach their files from the log. So a longer file means that this log is an old one,
-  // and a checkpoint would cut that file's newer pages off.
   for file in PageFile.all {
-    if pager.files[Int(file)].size() > Int(pager.page_count(file)) * pager.page_size() {
-      fail Fault.damaged("{file.name} has pages that the log doesn't know of")
-    }
+    check_log_knows(file, pager.files[Int(file)].size(), pager.page_count(file), pager.page_size())
   }
 
   if access is :writing and ending is not :clean {

@@ -339,3 +339,93 @@ test "a store that can't be written can be read" {
   file_details.chmod("s", 0x16d)
   expect bodies() == ["new", "old"]
 }
+
+// The pages of rows that remain, with "?" for a damaged one, and whether the log is damaged.
+fn remaining() -> (List<Text>, Bool) {
+  remains = read_remains("s")
+  (remains.rows.map(body => body?.utf8_lossy() else "?"), remains.is_log_damaged)
+}
+
+test "the remains have each page that's intact, or that's in the log" {
+  create("s", 512)
+  fill(4, "old")
+  checkpoint_now()
+  fill(1, "new")
+  expect remaining() == (["new", "old", "old", "old"], false)
+
+  var stored = io.read("s/rows")
+  for index in [30, 512 + 30] { stored[index] ^= 1 }
+  io.save("s/rows", stored[..2000])
+  expect remaining() == (["new", "?", "old", "?"], false)
+
+  for name in ["rows", "directory", "space", "receipt"] {
+    io.remove("s/{name}")
+    if each(true, false) { io.make_folders("s/{name}") }
+  }
+
+  expect remaining() == (["new", "?", "?", "?"], false)
+}
+
+test "a read that the disk fails only costs the remains that page, or the rest of the log" {
+  create("s", 512)
+  fill(3, "old")
+  checkpoint_now()
+  fill(1, "new")
+  long = "x".repeat(500)
+  fill(1, long)
+
+  // The log has two sectors, and the first commit is in the first.
+  var outcomes = Set<(List<Text>, Bool)>()
+  for call in 0..40 {
+    Disk.failing_calls = [call]
+    _ = outcomes.add(remaining() catch _ { continue })
+  }
+
+  expect outcomes == Set.of<(List<Text>, Bool)>([
+    ([long, "old", "old"], false),
+    (["new", "old", "old"], true),
+    ([long, "?", "?"], false),
+    ([long, "?", "old"], false),
+    ([long, "old", "?"], false),
+  ])
+}
+
+test "the remains of a damaged log are read without a change to any file" {
+  make_used_store(true)
+  seal_end = io.read("s/log").size
+  fill(2, "newest")
+
+  // With a damaged seal, the record before it looks like one that needs a recovery.
+  var log = io.read("s/log")
+  log[each(seal_end - 1, seal_end + 1)] ^= 1
+  io.save("s/log", log)
+  changes = Disk.changes_tried
+  expect remaining() == (["new", "old"], true) and Disk.changes_tried == changes
+}
+
+test "there are no remains without a log that has a header and knows of every page" {
+  expect remaining() fails Fault.no_store
+  make_used_store(true)
+  log = io.read("s/log")
+  io.remove("s/log")
+  expect remaining() fails Fault.damaged("it has a rows file, but no log")
+  io.save("s/log", log[..20])
+  expect remaining() fails Fault.damaged("the log can't be read from byte 0")
+
+  io.save("s/log", log)
+  file = each(PageFile.all)
+  io.save(file_path("s", file), List.filled(3 * 512, u8(0)))
+  expect remaining() fails Fault.damaged("{file.name} has pages that the log doesn't know of")
+}
+
+test "a commit that isn't sealed is in the remains, and is made durable if that's possible" {
+  make_used_store(true)
+  Disk.syncs_before_failure = 1
+  expect fill(2, "last") fails Unconfirmed { .. }
+  expect remaining() == (["last", "last"], false)
+
+  Disk.syncs_before_failure = none
+  expect remaining() == (["last", "last"], false)
+  Disk.restart(each(0..4))
+  expect bodies() == ["last", "last"]
+}

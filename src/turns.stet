@@ -66,5 +66,7 @@ fn wait_for_turn(folder: Path, access: Access) -> io.Lock {
   // `open` reports what's wrong with that file, once it knows that there's a store.
   queue: io.File? = some(io.open(file_path(folder, :rows))) catch _ { none }
   if queue is some(file) { wait_in(file, access) }
-  io.lock("{folder}/", shared: access is :reading)
+  io.lock("{folder}/", shared: access is :reading) catch io.Error { reason: :missing, .. } {
+    fail Fault.no_store
+  }
 }

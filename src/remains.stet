@@ -1,0 +1,110 @@
+// Reads all that can still be read of a store that may be damaged.
+part of pager
+
+// A disk reads or fails a sector at a time.
+const sector_size = 512
+
+// The latest body of each page, in order, with none for one that's damaged.
+pub data Remains {
+  page_size: PageSize,
+  directory: List<List<u8>?>,
+  rows: List<List<u8>?>,
+  // If so, the pages are as the last whole edit before the damage left them.
+  is_log_damaged: Bool,
+}
+
+// The most bytes that a page's body can have.
+pub fn Remains.space(self) -> Space { @page_size - page_header_size }
+
+// Returns the file's bytes up to the first sector that can't be read, and whether that's all.
+fn read_to_failure(file: io.File) -> (List<u8>, Bool) {
+  size = file.size()
+  var found = List<u8>()
+  while found.size < size {
+    sector = file.read_exact(found.size, min(sector_size, size - found.size)) catch _ { none }
+    found.append(sector else return (found, false))
+  }
+
+  (found, true)
+}
+
+fn read_log_remains(folder: Path) -> redo.Contents {
+  file = io.open(log_path(folder)) catch io.Error { reason: :missing, .. } { fail no_log(folder) }
+  (log, is_whole) = read_to_failure(file)
+  receipt = io.read(receipt_path(folder)) catch _ { List<u8>() }
+  var contents = redo.parse_to_damage(log, receipt) catch e { fail damaged_log(e) }
+  if not is_whole { contents.ending = :damaged }
+  contents
+}
+
+// Returns the file and its size, or none if it can't be read at all.
+fn open_remains(path: Path) -> (io.File, Size)? {
+  file = io.open(path) catch _ { return none }
+  stat = file.stat() catch _ { return none }
+  if stat.kind is :file { (file, stat.size) } else { none }
+}
+
+fn count_pages(log: redo.Contents, file: PageFile) -> u32 {
+  var count = log.header.page_counts[Int(file)]
+  for image in log.images {
+    if image.address.file == file { count = max(count, image.address.number) }
+  }
+
+  count
+}
+
+fn read_pages(folder: Path, log: redo.Contents, file: PageFile) -> List<List<u8>?> {
+  (page_size, count) = (log.header.page_size, count_pages(log, file))
+  opened = open_remains(file_path(folder, file))
+  if opened is some((_, size)) { check_log_knows(file, size, count, page_size) }
+
+  var logged = Map<Address, [u8]>(), bodies = List<List<u8>?>()
+  for image in log.images { logged[image.address] = image.body }
+  for number in 1..=count {
+    address = Address { file, number }
+    bodies.push(
+      if logged.get(address) is some(body) {
+        some(copy body)
+      } else if opened is some((source, _)) {
+        read_if_intact(source, address, page_size)
+      } else {
+        none
+      }
+    )
+  }
+
+  bodies
+}
+
+fn read_if_intact(source: io.File, address: Address, page_size: PageSize) -> List<u8>? {
+  at = (Int(address.number) - 1) * page_size
+  stored = try (source.read_exact(at, page_size) catch _ { none })
+  copy try from_disk(address, stored)
+}
+
+// Takes a turn as a read does. It only fails if the log can't say what the store's pages are.
+pub fn read_remains(folder: Path) -> Remains {
+  lock = wait_for_turn(folder, :reading)
+  log = read_log_remains(folder)
+  rows = read_pages(folder, log, :rows)
+  directory = read_pages(folder, log, :directory)
+
+  // The space map isn't needed, but it can show that the log is an old one.
+  if open_remains(file_path(folder, :space)) is some((_, size)) {
+    check_log_knows(:space, size, count_pages(log, :space), log.header.page_size)
+  }
+
+  // The last commit is made durable, as for any read. A store that can't be written is still worth
+  // rescuing, so that's allowed to fail.
+  _ = take lock
+  if log.ending is :unsealed {
+    { _recovered = open(folder, :writing) } catch _ {}
+  }
+
+  Remains {
+    page_size: log.header.page_size,
+    directory,
+    rows,
+    is_log_damaged: log.ending is :damaged,
+  }
+}
