@@ -1,6 +1,6 @@
 // A list of numbers that's kept in a file of pages, and counted from 1. The directory is one, with
 // each project's first page, and the space map is another, with each page's room.
-import ./page { PageNumber }
+import ./page { PageNumber, Space }
 import ./pager { Pager, Snapshot }
 import ./redo { Address, PageFile }
 
@@ -88,6 +88,23 @@ pub fn entries(edit pages: Pager, file: PageFile) -> List<u32> {
   for number in 1..=pages.page_count(file) {
     body = pages.read(Address { file, number })
     for at in 0..body.size / entry_size { found.push(body.load_le32(at * entry_size)) }
+  }
+
+  found
+}
+
+// Returns the entries of the list that has these pages, where a damaged page is none. That gives a
+// none for each entry that it could hold. An entry that an earlier page is too short for is 0.
+pub fn remaining_entries(bodies: [List<u8>?], space: Space) -> List<u32?> {
+  fit = space / entry_size
+  var found = List<u32?>()
+  for done, slot in bodies {
+    found.grow_to(done * fit, some(0))
+    if slot is some(body) {
+      for at in 0..body.size / entry_size { found.push(body.load_le32(at * entry_size)) }
+    } else {
+      found.grow_by(fit, none)
+    }
   }
 
   found

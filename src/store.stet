@@ -286,6 +286,10 @@ pub fn Store.fetch(edit self, id: ProjectId) -> Project? {
     stored.extend(placed.segment.rows)
   }
 
+  decode_project(id, stored)
+}
+
+pub fn decode_project(id: ProjectId, stored: [u8]) -> Project {
   found = rows.decode(stored) else fail Fault.damaged("the rows of project {id} can't be decoded")
 
   // An older copy of one of its pages would have a good checksum.

@@ -1,0 +1,89 @@
+// Finds the projects in what remains of a damaged store, and says what's lost.
+import ./page { Page, PageNumber, ProjectId }
+import ./page_list
+import ./pager { Remains }
+import ./project { Project }
+import ./store
+
+pub data Losses {
+  // Those that the directory or a page of rows has, but that can't be put together, in order.
+  projects: List<ProjectId> = [],
+  // A project may have been only on pages that are damaged.
+  may_have_others: Bool = false,
+  may_have_edits: Bool = false,
+}
+
+pub data Rescue {
+  // One for each number that counts as used, from 1, with none for a removed or lost project.
+  projects: List<Project?>,
+  losses: Losses,
+}
+
+// The pages that have a part of each project, whatever the directory says.
+fn find_homes(pages: [Page?]) -> Map<ProjectId, List<PageNumber>> {
+  var homes = Map<ProjectId, List<PageNumber>>()
+  for at, slot in pages {
+    contents = slot else continue
+    for segment in contents.segments {
+      homes.get_or_insert(segment.project, []).push(PageNumber(at + 1))
+    }
+  }
+
+  homes
+}
+
+// Follows a project's parts as a fetch does. Returns it, and how many parts it has.
+fn follow(pages: [Page?], id: ProjectId, first: PageNumber) -> (Project, Int)? {
+  var stored = List<u8>(), next = some(first), count = 0
+  while next is some(number) {
+    some(contents) = try pages.get(number - 1) else return none
+    segment = try contents.segment(id)
+    if segment.part != count { return none }
+    stored.extend(segment.rows)
+    (next, count) = (segment.next, count + 1)
+  }
+
+  (store.decode_project(id, stored) catch _ { return none }, count)
+}
+
+// Puts a project together without the directory. If any part is left over, some page is an old
+// copy, and there's no telling which.
+fn piece_together(pages: [Page?], id: ProjectId, homes: [PageNumber]) -> Project? {
+  first = try homes.first_where(number => pages[number - 1]?.segment(id)?.part == 0)
+  (found, count) = try follow(pages, id, first)
+  if count == homes.size { found } else { none }
+}
+
+pub fn rescue(remains: Remains) -> Rescue {
+  pages = remains.rows.map(body => page.decode(try body))
+  homes = find_homes(pages)
+
+  // A project that's past the directory's end counts as removed.
+  var first_pages = page_list.remaining_entries(remains.directory, remains.space())
+  first_pages.grow_to(homes.keys().max() else 0, some(0))
+
+  var projects = List<Project?>(), lost = List<ProjectId>()
+  for at, entry in first_pages {
+    id = ProjectId(at + 1)
+    found: Project? = if entry is some(first) {
+      if PageNumber.of(first) is some(number) { follow(pages, id, number)?.0 } else { none }
+    } else if homes.get(id) is some(numbers) {
+      piece_together(pages, id, numbers)
+    } else {
+      none
+    }
+
+    if found is none and (entry is some(1..) or homes.has(id)) { lost.push(id) }
+    projects.push(found)
+  }
+
+  Rescue {
+    projects,
+    losses: Losses {
+      projects: lost,
+      may_have_others: remains.directory.any(body => body is none)
+        and pages.any(slot => slot is none),
+      may_have_edits: remains.is_log_damaged,
+    },
+  }
+}
