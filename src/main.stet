@@ -14,6 +14,7 @@ import ./pager
 import ./project { Refusal }
 import ./redo { PageSize }
 import ./report
+import ./salvage
 import ./store
 
 // Keeps each kitchen project's customer, designs and cabinets together on the same few pages.
@@ -38,6 +39,7 @@ data Init {
 
 data CopyOptions {
   page_size: PageSize?,  // in bytes, if not the original's
+  salvage: Bool,         // go on past damage, and say what's lost
 }
 
 Command is cli.Cli { copy_to as "copy" }
@@ -106,10 +108,30 @@ fn checkpoint(folder: Path) -> Text {
   "the log is empty\n"
 }
 
+// Prints these lines, or else gives them on standard error and returns them to be tried again.
+fn announce(lines: Str) -> Text {
+  if lines.is_empty() { return "" }
+  io.write_stdout(lines) catch _ {
+    io.print_error(lines.trim_end())
+    return lines
+  }
+
+  ""
+}
+
 fn copy_store(original: Path, folder: Path, options: CopyOptions) -> Text {
-  pager.check_vacant(folder)
   contents = copying.read(original)
   report.copied(copying.write(folder, options.page_size else contents.page_size, contents.projects))
+}
+
+fn salvage_store(original: Path, folder: Path, options: CopyOptions) -> Text {
+  remains = pager.read_remains(original)
+  rescued = salvage.rescue(remains)
+
+  // This comes first, since a command that's killed or fails can still leave a whole copy.
+  unprinted = announce(report.losses(rescued.losses))
+  totals = copying.write(folder, options.page_size else remains.page_size, rescued.projects)
+  unprinted + report.copied(totals)
 }
 
 fn finish(take session: edits.Session, take output: Text) -> Text {
@@ -160,7 +182,14 @@ fn run(folder: Path, command: Command) -> Text {
     :pages => list_pages(folder)
     :check => check(folder)
     :checkpoint => checkpoint(folder)
-    :copy_to(target, options) => copy_store(folder, target.path(), options)
+    :copy_to(target, options) => {
+      pager.check_vacant(target.path())
+      if options.salvage {
+        salvage_store(folder, target.path(), options)
+      } else {
+        copy_store(folder, target.path(), options)
+      }
+    }
   }
 }
 

@@ -4,6 +4,7 @@ import ./page { Page, PageNumber, ProjectId }
 import ./pager { Pager }
 import ./project { Design, Project }
 import ./redo { PageFile }
+import ./salvage { Losses }
 import ./store { Move }
 
 // Writes page numbers in their order, with runs shortened, as in 2-4,9.
@@ -93,6 +94,14 @@ fn counts(totals: Totals) -> Text {
 
 pub fn checked(totals: Totals) -> Text { "ok: {counts(totals)}\n" }
 pub fn copied(totals: Totals) -> Text { "copied: {counts(totals)}\n" }
+
+pub fn losses(lost: Losses) -> Text {
+  var out = ""
+  for id in lost.projects { out.add("lost project {id}\n") }
+  if lost.may_have_others { out.add("other projects may be lost\n") }
+  if lost.may_have_edits { out.add("recent edits may be lost\n") }
+  out
+}
 
 pub fn move(made: Move) -> Text {
   "project {made.project} moved from {pages(made.from)} to {pages(made.to)}\n"
