@@ -35,3 +35,13 @@ awk 'BEGIN {
 tail -n 1 out | grep -q '^read 1,001 pages: '
 awk '$2 == "cabinet" && $3 + 0 != ++seen { exit 1 } END { exit seen != 100000 }' out
 "$PROGRAM" shop check | grep -q '^ok: 10,001 projects, 21,000 designs, 300,000 cabinets, '
+
+# A copy has the same quotes, and so does one that's rescued with no directory or space map.
+"$PROGRAM" shop list | sed 's/, pages* [-0-9,]*$//' > quotes
+"$PROGRAM" shop copy backup > out
+"$PROGRAM" backup check | sed 's/^ok:/copied:/' | cmp - out
+rm backup/directory backup/space
+"$PROGRAM" backup copy rescued --salvage | cmp - out
+"$PROGRAM" rescued list | sed 's/, pages* [-0-9,]*$//' | cmp - quotes
+"$PROGRAM" shop fetch 10001 | sed '$d' > out
+"$PROGRAM" rescued fetch 10001 | sed '$d' | cmp - out
