@@ -183,13 +183,17 @@ pub fn Page.encode(self) -> List<u8> {
 pub fn decode(body: [u8]) -> Page? {
   claim result?.segments == segments_in(body)
 
-  var page = Page {}, input = cursor.new(body)
+  var page = Page {}, input = cursor.new(body), highest: u32 = 0
   while not input.is_at_end() {
     invariant parsed(body)
       == if parsed(input.rest) is some(rest) { some(page.segments + rest) } else { none }
+    invariant every earlier in page.segments { earlier.project <= highest }
 
     segment = try (read_segment(edit input) catch _ { return none })
-    if page.segment(segment.project) is not none { return none }
+
+    // A large page can have thousands of projects. They're mostly in order, which saves a search.
+    if segment.project <= highest and page.segment(segment.project) is not none { return none }
+    highest = max(highest, segment.project)
     page.segments.push(segment)
   }
 
