@@ -9,6 +9,8 @@ pub data Totals { projects: Int = 0, designs: Int = 0, cabinets: Int = 0, pages:
 
 // Fails with the first fault that it finds.
 pub fn check(edit opened: Store) -> Totals {
+  claim opened.has_only_read(old opened)
+
   var totals = Totals { pages: opened.pages.page_count(:rows) }
 
   // How many segments the directory leads to on each page. A project can't reach one page twice, so

@@ -137,6 +137,16 @@ pub fn check_vacant(folder: Path) {
 // Begins the first turn at a new store. The folder only gets empty files, and isn't a store until
 // `publish` ends that turn.
 pub fn prepare(folder: Path, page_size: PageSize) -> Pager {
+  claim if succeeds {
+    every file: PageFile { result.snapshot().page_count(file) == 0 }
+  }
+
+  claim if succeeds { result.page_size() == page_size }
+
+  // It only makes files in a folder that has been checked, and puts nothing in them.
+  claim before io.open_to_write(_, _, _) { check_vacant(folder) returned _ }
+  claim never uses files except [files.read, io.make_folders, io.lock, io.open_to_write]
+
   io.make_folders(folder)
   lock = io.lock("{folder}/")
   check_vacant(folder)
@@ -148,9 +158,35 @@ pub fn prepare(folder: Path, page_size: PageSize) -> Pager {
   Pager { folder, _lock: lock, files, header, log_size: 0, page_counts: header.page_counts }
 }
 
+spec fn has_saved_log(folder: Path) -> Bool {
+  any io.save(path, _, durable) returned _ { path == log_path(folder) and durable }
+}
+
 // Makes a prepared folder a store, with all of this turn's pages or not at all. It's the log that
 // makes a folder a store, so that's saved in one step with the pages in it, and then emptied.
 pub fn Pager.publish(take self) {
+  // Nothing else is written, and nothing is reported, until the log has been saved durably.
+  claim if succeeds { has_saved_log(old @folder) }
+  claim before io.File.write_at(_, _, _) { has_saved_log(old @folder) }
+  claim before Pager.checkpoint(_) { has_saved_log(old @folder) }
+
+  // That log has a record of every page.
+  claim before redo.record(salt, _, images) {
+    salt == old @header.salt
+      and every address, body in old @staged { images.has(Image { address, body }) }
+  }
+
+  claim before Pager.checkpoint(_) {
+    any redo.begin returned begun {
+      any redo.record(_, at, _) returned record {
+        at == begun.size and any io.save(_, data, _) returned _ { data == begun + record }
+      }
+    }
+  }
+
+  // It only succeeds once that record has been moved to the page files.
+  claim if succeeds and not (old @staged).is_empty() { Pager.checkpoint returned _ }
+
   if @log_size != 0 { panic("only a new store is published") }
 
   var log = redo.begin(@header)

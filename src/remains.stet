@@ -84,6 +84,12 @@ fn read_if_intact(source: io.File, address: Address, page_size: PageSize) -> Lis
 
 // Takes a turn as a read does. It only fails if the log can't say what the store's pages are.
 pub fn read_remains(folder: Path) -> Remains {
+  // It only writes to recover a log that isn't damaged.
+  claim never uses files except [files.read, wait_for_turn, open]
+  claim before open(_, _) {
+    last read_log_remains returned log and log.ending is :unsealed
+  }
+
   lock = wait_for_turn(folder, :reading)
   log = read_log_remains(folder)
   rows = read_pages(folder, log, :rows)

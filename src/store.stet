@@ -58,11 +58,20 @@ pub fn Store.commit(take self) -> io.Error? {
 
 // Begins an empty store, as `pager.prepare` does.
 pub fn prepare(folder: Path, page_size: PageSize) -> Store {
+  claim if succeeds {
+    is_sound(result.now()) and every id: ProjectId { holds(result.now(), id, none) }
+  }
+
   Store { pages: pager.prepare(folder, page_size) }
 }
 
 // Works as `Pager.publish` does.
-pub fn Store.publish(take self) { (take @pages).publish() }
+pub fn Store.publish(take self) {
+  claim if succeeds { Pager.publish returned _ }
+  claim before Pager.publish(pages) { identical(pages.snapshot(), (old self).now()) }
+
+  (take @pages).publish()
+}
 
 // The most bytes of rows that a project can have on one page.
 pub fn Store.capacity(self) -> Size { @pages.space() - page.segment_header_size }
