@@ -110,6 +110,8 @@ fn checkpoint(folder: Path) -> Text {
 
 // Prints these lines, or else gives them on standard error and returns them to be tried again.
 fn announce(lines: Str) -> Text {
+  claim lines.is_empty() or io.write_stdout(lines) returned _ or io.print_error called
+
   if lines.is_empty() { return "" }
   io.write_stdout(lines) catch _ {
     io.print_error(lines.trim_end())
@@ -125,10 +127,13 @@ fn copy_store(original: Path, folder: Path, options: CopyOptions) -> Text {
 }
 
 fn salvage_store(original: Path, folder: Path, options: CopyOptions) -> Text {
+  // The losses are said first, since a command that's killed or fails can still leave a whole copy.
+  claim before copying.write(_, _, _) {
+    last report.losses returned lines and announce(lines) returned _
+  }
+
   remains = pager.read_remains(original)
   rescued = salvage.rescue(remains)
-
-  // This comes first, since a command that's killed or fails can still leave a whole copy.
   unprinted = announce(report.losses(rescued.losses))
   totals = copying.write(folder, options.page_size else remains.page_size, rescued.projects)
   unprinted + report.copied(totals)

@@ -19,8 +19,16 @@ pub data Rescue {
   losses: Losses,
 }
 
+spec fn has_part(pages: [Page?], id: ProjectId) -> Bool {
+  any slot in pages {
+    slot is some(contents) and any segment in contents.segments { segment.project == id }
+  }
+}
+
 // The pages that have a part of each project, whatever the directory says.
 fn find_homes(pages: [Page?]) -> Map<ProjectId, List<PageNumber>> {
+  claim every id: ProjectId { result.has(id) == has_part(pages, id) }
+
   var homes = Map<ProjectId, List<PageNumber>>()
   for at, slot in pages {
     contents = slot else continue
@@ -54,16 +62,34 @@ fn piece_together(pages: [Page?], id: ProjectId, homes: [PageNumber]) -> Project
   if count == homes.size { found } else { none }
 }
 
-pub fn rescue(remains: Remains) -> Rescue {
-  pages = remains.rows.map(body => page.decode(try body))
+// `listed` has the directory's entries, with none for those on a damaged page. Returns the projects
+// by number, and the numbers of those that are lost.
+fn sort_out(listed: [u32?], pages: [Page?]) -> (List<Project?>, List<ProjectId>) {
+  // A project that the directory or a page has keeps its number, and is rescued or said to be lost.
+  claim every id: ProjectId {
+    is_known = listed.get(id - 1) is some(some(1..)) or has_part(pages, id)
+    if is_known {
+      id <= result.0.size and result.1.has(id) == (result.0[id - 1] is none)
+    } else {
+      not result.1.has(id)
+    }
+  }
+
   homes = find_homes(pages)
 
   // A project that's past the directory's end counts as removed.
-  var first_pages = page_list.remaining_entries(remains.directory, remains.space())
+  var first_pages = copy listed
   first_pages.grow_to(homes.keys().max() else 0, some(0))
 
   var projects = List<Project?>(), lost = List<ProjectId>()
   for at, entry in first_pages {
+    invariant projects.size == at and every other: ProjectId {
+      lost.has(other)
+        == (other <= at
+          and projects[other - 1] is none
+          and (first_pages[other - 1] is some(1..) or homes.has(other)))
+    }
+
     id = ProjectId(at + 1)
     found: Project? = if entry is some(first) {
       if PageNumber.of(first) is some(number) { follow(pages, id, number)?.0 } else { none }
@@ -77,13 +103,16 @@ pub fn rescue(remains: Remains) -> Rescue {
     projects.push(found)
   }
 
+  (projects, lost)
+}
+
+pub fn rescue(remains: Remains) -> Rescue {
+  pages = remains.rows.map(body => page.decode(try body))
+  (projects, lost) =
+    sort_out(page_list.remaining_entries(remains.directory, remains.space()), pages)
+  may_have_others = remains.directory.any(body => body is none) and pages.any(slot => slot is none)
   Rescue {
     projects,
-    losses: Losses {
-      projects: lost,
-      may_have_others: remains.directory.any(body => body is none)
-        and pages.any(slot => slot is none),
-      may_have_edits: remains.is_log_damaged,
-    },
+    losses: Losses { projects: lost, may_have_others, may_have_edits: remains.is_log_damaged },
   }
 }
