@@ -1,9 +1,10 @@
 # Notes
 
 ## Open questions
-- If the disk fails once a copy is whole, but before its log is empty, is that a success? It's taken
-  as a failure: the command says that the copy is whole and exits with 3. An edit would warn and exit
-  with 0, but a copy's log is meant to be empty, and a backup script should hear of a failing disk.
+- What should `cabinet reprice` do about a project whose rows are damaged? Stopping would let one
+  page keep healthy projects from being edited, against rule 9. So it reprices the others, names
+  that one in a warning and exits with 0, as an edit that passes over a page does. A script that
+  only looks at the exit code won't hear that the project was left out.
 
 ## Rules that must always hold
 1. A project that's small enough for one page is kept on one page.
@@ -26,6 +27,9 @@
     leaves anything out, and never without saying so, within README.md's limits on noticing damage.
 12. Every copy passes `check`, and keeps each project that fits one of its pages on one page.
 13. Copying never changes a quote in the original, or writes to a store whose log is damaged.
+14. Repricing changes nothing but the unit prices of cabinets that have that code, and none in a
+    project before `--from`.
+15. Every design in which repricing changes a price is printed, with the right totals.
 
 ## Other rules
 - A project has a customer and a note, a design has a title, and a cabinet has a code, a unit price,
@@ -37,13 +41,17 @@
 - Only small projects share pages. A project that needs several pages has them to itself, so the
   room that's left on them waits for that project to grow.
 - Projects are numbered from 1, and designs and cabinets from 1 within their project. No number is
-  used again, so `last` is refused if the newest one has been removed.
+  used again, so `last` is refused if the newest one has been removed, except after `--from`.
 - Removing a design or a project removes everything in it. A cabinet can't move to another project.
 - Texts can be any length, but have no control characters. Only a note can be blank.
 - A price has at most two decimal places and isn't negative, and a quantity is at least 1.
 - A batch skips blank lines, and lines that start with `#`. Its projects are held in memory until
   its end, and then placed in the order that it first edited them. So a project that grows can push
   a neighbor out, though a later line would have made room.
+- `cabinet reprice` refuses `--from 0`, and `--from last` in a store that has never had a project.
+- A repricing only counts as editing a project if it changes a price there.
+- A repricing passes over each project whose rows are damaged or contradict themselves, whether or
+  not it has the code. A batch names each just once. Projects before `--from` aren't read.
 - An edit or a batch reports one move for each project that was there before, and is on other pages
   afterward.
 - `checkpoint` takes its turn as an edit does, and so does a read that has to finish a recovery.
@@ -76,6 +84,8 @@
   until it has read the original. With no store to copy, it exits with 1 as `check` does.
 - A copy that's killed, or whose disk fails, leaves only files that `init` and `copy` accept, or else
   the whole copy. That may still be in its log, until a checkpoint.
+- If the disk fails once a copy is whole, but before its log is empty, `copy` says that the copy is
+  whole and exits with 3.
 - `--salvage` prints what's lost before it makes the copy, so no failure leaves a copy whose losses
   weren't said (rule 11). If that output is lost, it gives those lines on standard error and goes on.
 - For `--salvage`, a page is damaged if it's cut off, has a wrong checksum, can't be decoded or can't
