@@ -21,6 +21,16 @@ pub data Item { code: Name, price: Price, quantity: Quantity = 1, note: Note = "
 pub data Cabinet { id: Int, item: Item }
 pub data Design { id: Int, title: Name, cabinets: List<Cabinet> = [] }
 
+// In cents, since a total can be too large for Money, though each price fits.
+pub fn Design.total(self) -> i128 {
+  var cents = i128(0)
+  for cabinet in @cabinets {
+    cents += i128(cabinet.item.price.units) * i128(cabinet.item.quantity)
+  }
+
+  cents
+}
+
 // Designs and cabinets are numbered from 1 within their project, and no number is used twice.
 pub data Header { customer: Name, note: Note = "", last_design: Int = 0, last_cabinet: Int = 0 }
 
@@ -292,6 +302,36 @@ pub fn Project.edit_cabinet(edit self, id: Int, change: fn(edit Item)) {
 
   (at, index) = @find_cabinet(id)
   change(edit @designs[at].cabinets[index].item)
+}
+
+// A design in which this many cabinets got a new price, with its totals in cents.
+pub data RepricedDesign { id: Int, cabinets: Int, was: i128, now: i128 }
+
+// Returns how many cabinets had that code and another price.
+fn Design.reprice(edit self, code: Name, price: Price) -> Int {
+  var changed = 0
+  for edit cabinet in @cabinets {
+    if cabinet.item.code == code and cabinet.item.price != price {
+      cabinet.item.price = price
+      changed += 1
+    }
+  }
+
+  changed
+}
+
+// Gives this price to every cabinet that has this code. Returns the designs that changed, in order.
+pub fn Project.reprice(edit self, code: Name, price: Price) -> List<RepricedDesign> {
+  var changed = List<RepricedDesign>()
+  for edit design in @designs {
+    was = design.total()
+    cabinets = design.reprice(code, price)
+    if cabinets > 0 {
+      changed.push(RepricedDesign { id: design.id, cabinets, was, now: design.total() })
+    }
+  }
+
+  changed
 }
 
 spec fn Project.copies_of(self, cabinet: Cabinet) -> Int {

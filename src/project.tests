@@ -48,6 +48,29 @@ test "a design takes its cabinets with it, and their numbers aren't used again" 
   expect project.ids() == "[(1, [1, 2, 3]), (3, [5, 6, 7])]"
 }
 
+test "repricing takes just that code, and counts just the lines that change" {
+  var project = kitchen()
+  project.edit_cabinet(1, (edit item) => { item.quantity = 3 })
+  project.edit_cabinet(2, (edit item) => { item.code = each("b600", "B60", "B600-SHK", "B600 ") })
+  for id in [3, 4] {
+    project.edit_cabinet(id, (edit item) => { item.price = 200 })
+  }
+
+  var expected = copy project
+  expected.edit_cabinet(1, (edit item) => { item.price = 200 })
+  expect project.reprice("B600", 200)
+    == [RepricedDesign { id: 1, cabinets: 1, was: 95_600, now: 98_900 }]
+  expect project.reprice("B600", 200).is_empty() and project == expected
+}
+
+test "a design whose prices changed is reported, though its total didn't" {
+  var project = kitchen()
+  project.edit_cabinet(1, (edit item) => { item.price = 188 })
+  project.edit_cabinet(2, (edit item) => { item.price = 190 })
+  expect project.reprice("B600", 189)
+    == [RepricedDesign { id: 1, cabinets: 2, was: 56_700, now: 56_700 }]
+}
+
 test "a cabinet in two places is noticed" {
   var project = kitchen()
   expect project.has_distinct_ids()

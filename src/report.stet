@@ -2,7 +2,7 @@
 import ./audit { Totals }
 import ./page { Page, PageNumber, ProjectId }
 import ./pager { Pager }
-import ./project { Design, Project }
+import ./project { Project }
 import ./redo { PageFile }
 import ./salvage { Losses }
 import ./store { Move }
@@ -23,15 +23,7 @@ pub fn pages(numbers: [PageNumber]) -> Text {
   "{if numbers.size == 1 { "page" } else { "pages" }} {page_runs(numbers)}"
 }
 
-// A total can be too large for Money, though each price fits.
-fn total(design: Design) -> Text {
-  var cents = i128(0)
-  for cabinet in design.cabinets {
-    cents += i128(cabinet.item.price.units) * i128(cabinet.item.quantity)
-  }
-
-  "{cents / 100}.{Int(cents % 100).zero_pad(2)}"
-}
+fn amount(cents: i128) -> Text { "{cents / 100}.{Int(cents % 100).zero_pad(2)}" }
 
 fn aside(note: Str) -> Text {
   if note.is_empty() { "" } else { " ({note})" }
@@ -40,7 +32,7 @@ fn aside(note: Str) -> Text {
 pub fn quote(id: ProjectId, shown: Project) -> Text {
   var out = "project {id}: {shown.header.customer}{aside(shown.header.note)}\n"
   for design in shown.designs {
-    out.add("  design {design.id}: {design.title}, total {total(design)}\n")
+    out.add("  design {design.id}: {design.title}, total {amount(design.total())}\n")
     for at, cabinet in design.cabinets {
       item = cabinet.item
       out.add("    {at + 1}. cabinet {cabinet.id}: {item.quantity} x {item.code} at {item.price}")
