@@ -3,7 +3,8 @@ import cli
 import io
 import ./page { ProjectId }
 import ./pager { Fault, Snapshot }
-import ./project { Item, Line, Name, Note, Price, Project, Quantity, Refusal }
+import ./project { Item, Line, Name, Note, Price, Project, Quantity, Refusal, RepricedDesign }
+import ./report
 import ./store { Move, Store }
 
 // The number of a project, a design or a cabinet, or `last` for the newest one.
@@ -39,6 +40,7 @@ pub type CabinetEdit =
   | set(project: Ref, cabinet: Ref, CabinetChanges)  // change a line
   | move(project: Ref, cabinet: Ref, design: Ref, Destination)  // move it within the project
   | remove(project: Ref, cabinet: Ref)  // remove a line
+  | reprice(code: Name, price: Price, Scope)  // give a code this unit price in every project
 
 pub data NewProject { note: Note = "" }
 pub data ProjectChanges { customer: Name?, note: Note? }
@@ -54,12 +56,17 @@ pub data Destination {
   line: Line?,  // the line to put it on, if not the last
 }
 
+pub data Scope {
+  from: Ref?,  // leave the projects before this one alone
+}
+
 pub Edit is cli.Cli
 pub ProjectEdit is cli.Cli
 pub DesignEdit is cli.Cli
 pub CabinetEdit is cli.Cli
 pub NewCabinet is cli.Cli
 pub Destination is cli.Cli
+pub Scope is cli.Cli { from as "--from PROJECT" }
 
 // `last` is only called if it's needed, since it may read a page.
 pub fn Ref.project_id<E>(self, last: fn() -> u32 fails E) -> ProjectId {
@@ -104,7 +111,7 @@ fn Session.change<E>(
   f(id, edit found)
 }
 
-// Returns a line that says what was done.
+// Says what was done, with no line break at the end.
 pub fn Session.apply(edit self, request: Edit) -> Text {
   match request {
     :project(inner) => @edit_project(inner)
@@ -181,7 +188,48 @@ fn Session.edit_cabinet(edit self, request: CabinetEdit) -> Text {
       draft.remove_cabinet(id)
       "removed cabinet {id}"
     })
+    :reprice(code, price, scope) => report.repriced(@reprice(code, price, @first_in(scope)))
   }
+}
+
+// That project may have been removed, but its number has to have been given out.
+fn Session.first_in(self, scope: Scope) -> ProjectId {
+  from = scope.from else return 1
+  id = from.project_id(() => @last_project)
+  if id > @last_project { fail Refusal.no_project(id) }
+  id
+}
+
+// A project in which some prices changed.
+pub data Repriced { project: ProjectId, designs: List<RepricedDesign> }
+
+fn Session.reprice(edit self, code: Name, price: Price, first: ProjectId) -> List<Repriced> {
+  var changed = List<Repriced>()
+  for id in first..=@last_project {
+    designs = @reprice_project(id, code, price)
+    if not designs.is_empty() { changed.push(Repriced { project: id, designs }) }
+  }
+
+  changed
+}
+
+fn Session.reprice_project(
+  edit self,
+  id: ProjectId,
+  code: Name,
+  price: Price,
+) -> List<RepricedDesign> {
+  if edit @drafts.get(id) is some(draft) {
+    edit edited = draft else return []
+    return edited.reprice(code, price)
+  }
+
+  var stored = @store.fetch(id) else return []
+  designs = stored.reprice(code, price)
+
+  // Every draft is held in memory and saved again, so a project that's unchanged doesn't get one.
+  if not designs.is_empty() { @drafts[id] = stored }
+  designs
 }
 
 pub data Committed {

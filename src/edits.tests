@@ -70,6 +70,13 @@ test "a refused edit leaves no trace in the session" {
 // The model keeps three flat tables, as a plain database would, and deletes children by hand.
 type Small = Int where 1 <= it <= 3
 type Length = Int where 0 <= it <= 300
+type Number = Int where 0 <= it <= 5
+
+table Code | text: Str {
+  base     | "B600"
+  lower    | "b600"
+  longer   | "B600-SHK"
+}
 
 type Step =
   | add_project
@@ -81,9 +88,19 @@ type Step =
   | set_note(Small, cabinet: Small, Length)
   | move_cabinet(Small, cabinet: Small, design: Small, line: Small?)
   | remove_cabinet(Small, cabinet: Small)
+  | set_item(Small, cabinet: Small, Code, price: Small, quantity: Small)
+  | reprice(Code, price: Small, from: Number?)
   | commit
 
-data LineRow { project: Int, design: Int, id: Int, note: Int }
+data LineRow {
+  project: Int,
+  design: Int,
+  id: Int,
+  note: Int,
+  code: Code = :base,
+  price: Int = 1,
+  quantity: Int = 1,
+}
 
 data Model {
   projects: List<Int> = [],
@@ -177,8 +194,45 @@ fn Model.follow(edit self, step: Step) -> (Text, Bool) {
       if at is some(index) { _ = @lines.remove(index) }
       ("cabinet remove {p} {c}", at is not none)
     }
+    :set_item(p, c, code, price, quantity) => {
+      command = "cabinet set {p} {c} --code={code.text} --price={price} --quantity={quantity}"
+      at = @find_line(p, c) else return (command, false)
+      @lines[at] = LineRow { ..@lines[at], code, price, quantity }
+      (command, true)
+    }
+    :reprice(code, price, from) => {
+      for edit row in @lines {
+        if row.code == code and row.project >= (from else 0) { row.price = price }
+      }
+
+      command = "cabinet reprice {code.text} {price}"
+      first = from else return (command, true)
+      ("{command} --from={first}", 1 <= first <= @last_ids["project"])
+    }
     :commit => panic("a commit isn't an edit")
   }
+}
+
+// What a repricing should print, going just by how the tables differ from `earlier`.
+fn Model.price_changes(self, earlier: Model) -> Text {
+  var out = ""
+  for (p, d) in @designs.sorted() {
+    (was, now) = (earlier.lines_of(p, d), @lines_of(p, d))
+    if was == now { continue }
+    out.add("project {p}, design {d}: total was {was.sum(row => row.price * row.quantity)}.00, ")
+    out.add("now {now.sum(row => row.price * row.quantity)}.00\n")
+  }
+
+  rows = @lines.filter(row => not earlier.lines.has(row))
+  projects = Set.of(rows.map(row => row.project))
+  "{out}repriced {rows.size} cabinet{if rows.size == 1 { "" } else { "s" }} "
+    + "in {projects.size} project{if projects.size == 1 { "" } else { "s" }}"
+}
+
+fn LineRow.cabinet(self) -> project.Cabinet {
+  (code, price) = (Name(@code.text), Price(project.Money.units(@price * 100)))
+  item = Item { code, price, quantity: Quantity(@quantity), note: Note("x".repeat(@note)) }
+  project.Cabinet { id: @id, item }
 }
 
 fn Model.compare_with_store(self) {
@@ -191,8 +245,7 @@ fn Model.compare_with_store(self) {
     expect shown.designs.map(design => (Int(id), design.id))
       == @designs.filter(design => design.0 == id)
     for design in shown.designs {
-      expect design.cabinets.map(cabinet => (cabinet.id, Int(cabinet.item.note.size)))
-        == @lines_of(id, design.id).map(row => (row.id, row.note))
+      expect design.cabinets == @lines_of(id, design.id).map(row => row.cabinet())
     }
   }
 }
@@ -218,7 +271,8 @@ test "edits agree with three plain tables" (steps: List<Step>) {
       var next = copy model
       (command, is_valid) = next.follow(step)
       if is_valid {
-        _ = session.run(command)
+        done = session.run(command)
+        if step is :reprice(_, _, _) { expect done == next.price_changes(model) }
         model = next
       } else {
         expect session.run(command) fails Refusal(_)

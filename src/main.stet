@@ -24,7 +24,7 @@ type Command =
   | init(Init)  // make an empty store
   | project(ProjectEdit)  // add, change or remove a project
   | design(DesignEdit)  // add, duplicate, rename or remove a design
-  | cabinet(CabinetEdit)  // add, change, move or remove a cabinet
+  | cabinet(CabinetEdit)  // add, change, move or remove a cabinet, or reprice a code
   | batch  // make all the edits on standard input, or none of them
   | fetch(project: Ref)  // print a whole project, and the pages that it took
   | list  // print a line for each project

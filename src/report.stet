@@ -1,5 +1,6 @@
 // The words that the commands print.
 import ./audit { Totals }
+import ./edits { Repriced }
 import ./page { Page, PageNumber, ProjectId }
 import ./pager { Pager }
 import ./project { Project }
@@ -93,6 +94,20 @@ pub fn losses(lost: Losses) -> Text {
   if lost.may_have_others { out.add("other projects may be lost\n") }
   if lost.may_have_edits { out.add("recent edits may be lost\n") }
   out
+}
+
+pub fn repriced(projects: [Repriced]) -> Text {
+  var out = "", cabinets = 0
+  for changed in projects {
+    for design in changed.designs {
+      out.add("project {changed.project}, design {design.id}: ")
+      out.add("total was {amount(design.was)}, now {amount(design.now)}\n")
+      cabinets += design.cabinets
+    }
+  }
+
+  out.add("repriced {cabinets.with_noun("cabinet", "cabinets")} ")
+  out + "in {projects.size.with_noun("project", "projects")}"
 }
 
 pub fn move(made: Move) -> Text {
