@@ -86,6 +86,8 @@ pub program_only type Session {
   last_stored: u32,
   // The projects that have been edited, with none for a removed one. New ones are in number order.
   drafts: Map<ProjectId, Project?> = Map(),
+  // What's wrong with each project that a repricing has passed over.
+  unreadable: Map<ProjectId, Fault> = Map(),
 }
   // No edit touches a page before the commit.
   claim every pub method { @store.has_only_read(old @store) }
@@ -224,7 +226,15 @@ fn Session.reprice_project(
     return edited.reprice(code, price)
   }
 
-  var stored = @store.fetch(id) else return []
+  found = @store.fetch(id) catch Fault(damage) {
+    // Damaged rows mustn't stop other projects being edited, but a damaged directory stops any
+    // edit.
+    @store.check_directory(id)
+    @unreadable[id] = damage
+    return []
+  }
+
+  var stored = found else return []
   designs = stored.reprice(code, price)
 
   // Every draft is held in memory and saved again, so a project that's unchanged doesn't get one.
@@ -236,6 +246,8 @@ pub data Committed {
   moves: List<Move>,
   // What's wrong with each page that would have been used, if it weren't damaged.
   passed_over: List<Fault> = [],
+  // What's wrong with each project that a repricing couldn't read.
+  unreadable: Map<ProjectId, Fault> = Map(),
   // Why the log couldn't be tidied after the edits were saved.
   warning: io.Error?,
 }
@@ -289,5 +301,10 @@ pub fn Session.commit(take self) -> Committed {
     move.project <= @last_stored and drafts.get(move.project) is not some(none)
   })
 
-  Committed { moves: reported, passed_over: opened.passed_over, warning: opened.commit() }
+  Committed {
+    moves: reported,
+    passed_over: opened.passed_over,
+    unreadable: @unreadable,
+    warning: opened.commit(),
+  }
 }

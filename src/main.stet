@@ -146,6 +146,10 @@ fn finish(take session: edits.Session, take output: Text) -> Text {
     io.print_error("quotes: the edit is saved, but passed over a page because {damage.message()}")
   }
 
+  for id, damage in committed.unreadable {
+    io.print_error("quotes: project {id} wasn't repriced, because {damage.message()}")
+  }
+
   if committed.warning is some(e) {
     io.print_error("quotes: the edit is saved, but the log couldn't be tidied: {e}")
   }

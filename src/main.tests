@@ -994,3 +994,82 @@ test "a repricing's largest totals are exact" with scenarios {
       .contains("total was 396140812479087967556222395.65, now 75.00\n")
   })
 }
+
+fn not_repriced(id: Int, why: Str) -> Text {
+  "quotes: project {id} wasn't repriced, because the store is damaged: {why}\n"
+}
+
+test "a damaged page of rows doesn't stop the projects on other pages being repriced"
+    with scenarios {
+  with_showroom(() => {
+    _ = quotes("checkpoint")
+    flip_bit("rows", 1)
+    damaged_page = stored_bytes("rows")[..512]
+    why = "page 1 of rows has a wrong checksum"
+    expect run_command("s batch", input: "cabinet reprice B600 2\ncabinet reprice W300 2\n")
+      == CommandResult {
+        stdout: "project 3, design 1: total was 10.00, now 20.00\n"
+          + "project 3, design 2: total was 10.00, now 20.00\n"
+          + "repriced 20 cabinets in 1 project\n{nothing_repriced}",
+        stderr: not_repriced(1, why) + not_repriced(2, why),
+      }
+
+    // The projects before --from aren't read, so there's nothing to warn of.
+    expect quotes("cabinet reprice B600 2 --from 3") == nothing_repriced
+
+    // A damaged project still stops a batch that names it.
+    expect run_command("s batch", input: "cabinet reprice B600 3\ndesign add 1 Ash\n")
+      == CommandResult { exit_code: 3, stderr: "quotes: the store is damaged: {why}\n" }
+
+    // Once the page is mended, the same command finishes the job.
+    _ = quotes("checkpoint")
+    expect stored_bytes("rows")[..512] == damaged_page
+    flip_bit("rows", 1)
+    expect quotes("cabinet reprice B600 2")
+      == "project 1, design 1: total was 454.00, now 79.00\nrepriced 1 cabinet in 1 project\n"
+  })
+}
+
+test "no part of a divided project is repriced if another part is damaged" with scenarios {
+  with_showroom(() => {
+    before = quotes("fetch 3")
+    flip_bit("rows", 3)
+    expect run_command("s cabinet reprice B600 2") == CommandResult {
+      stdout: "project 1, design 1: total was 454.00, now 79.00\nrepriced 1 cabinet in 1 project\n",
+      stderr: not_repriced(3, "page 3 of rows has a wrong checksum"),
+    }
+
+    flip_bit("rows", 3)
+    expect quotes("fetch 3") == before
+  })
+}
+
+test "a project that an old page makes contradict itself isn't repriced" with scenarios {
+  with_showroom(() => {
+    earlier = stored_bytes("rows")
+    _ = quotes("cabinet move 3 1 2")
+    _ = quotes("checkpoint")
+    write_file("s/rows", earlier[..1024] + stored_bytes("rows")[1024..])
+    expect run_command("s cabinet reprice B600 2 --from 3") == CommandResult {
+      stdout: nothing_repriced,
+      stderr: not_repriced(3, "project 3 has a design or a cabinet in two places"),
+    }
+  })
+}
+
+test "a damaged page of the directory stops a repricing that needs it" with scenarios {
+  with_store(() => {
+    // Page 2 of the directory begins with project 127.
+    script = "project add Bo\n".repeat(126) + "design add 127 Oak\ncabinet add 127 1 B600 1\n"
+    _ = quotes("batch", script)
+    _ = quotes("checkpoint")
+    flip_bit("directory", 1)
+    expect run_command("s cabinet reprice B600 2 --from 126") == CommandResult {
+      exit_code: 3,
+      stderr: "quotes: the store is damaged: page 1 of directory has a wrong checksum\n",
+    }
+
+    expect quotes("cabinet reprice B600 2 --from 127")
+      == "project 127, design 1: total was 1.00, now 2.00\nrepriced 1 cabinet in 1 project\n"
+  })
+}

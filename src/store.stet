@@ -298,6 +298,13 @@ pub fn Store.fetch(edit self, id: ProjectId) -> Project? {
   decode_project(id, stored)
 }
 
+// Fails if the directory can't say where this project is.
+pub fn Store.check_directory(edit self, id: ProjectId) {
+  claim @has_only_read(old self)
+
+  _ = page_list.get(edit @pages, :directory, id)
+}
+
 pub fn decode_project(id: ProjectId, stored: [u8]) -> Project {
   found = rows.decode(stored) else fail Fault.damaged("the rows of project {id} can't be decoded")
 
