@@ -1073,3 +1073,38 @@ test "a damaged page of the directory stops a repricing that needs it" with scen
       == "project 127, design 1: total was 1.00, now 2.00\nrepriced 1 cabinet in 1 project\n"
   })
 }
+
+// Fills page 1 of the showroom. A larger price takes more bytes, so this one then overflows it.
+const crowd_page_1 = "project set 2 --note {"x".repeat(346)}"
+const reprice_steeply = "cabinet reprice B600 90000000000000000"
+
+test "a repricing prints its moves after its count" with scenarios {
+  with_showroom(() => {
+    expect quotes(crowd_page_1) == "changed project 2\n"
+    expect quotes(reprice_steeply)
+      .ends_with("repriced 21 cabinets in 2 projects\nproject 1 moved from page 1 to page 4\n")
+  })
+}
+
+// Each page's size shows whether it has the new prices.
+test "whatever fails, every project is repriced or none is" with scenarios {
+  set_time_limit(300s)
+  with_showroom(() => {
+    _ = quotes(crowd_page_1)
+    check_atomic(reprice_steeply)
+  })
+}
+
+const priced_state: [Text] = ["s fetch 1", "s fetch 3", "s check"]
+
+test "a repricing and another command at once act as if one ran after the other" with scenarios {
+  set_time_limit(120s)
+  other = each("s cabinet add 3 1 B600 75", "s cabinet reprice B600 3 --from 2", "s fetch 3")
+  with_showroom(() => {
+    if each(true, false) {
+      check_concurrent("s cabinet reprice B600 2", other, reads: priced_state)
+    } else {
+      check_concurrent(other, "s cabinet reprice B600 2", reads: priced_state)
+    }
+  })
+}

@@ -1,5 +1,5 @@
 #!/bin/sh
-# Loads many projects, makes each of them grow, and then builds one very large project.
+# Loads many projects, makes each of them grow, builds one very large project, and reprices them.
 set -eu
 
 "$PROGRAM" shop init > /dev/null
@@ -45,3 +45,12 @@ rm backup/directory backup/space
 "$PROGRAM" rescued list | sed 's/, pages* [-0-9,]*$//' | cmp - quotes
 "$PROGRAM" shop fetch 10001 | sed '$d' > out
 "$PROGRAM" rescued fetch 10001 | sed '$d' | cmp - out
+
+# B7 is once in every design. Its new price takes more bytes, and the quotes are otherwise the same.
+"$PROGRAM" shop cabinet reprice B7 1000000 --from 2 > out
+grep -q '^repriced 20,998 cabinets in 10,000 projects$' out
+test "$(grep -c ': total was 1895.00, now 1001705.50$' out)" = 19998
+test "$(grep -c '^project 10001, .*: total was 100.00, now 1000099.00$' out)" = 1000
+"$PROGRAM" shop list | sed 's/, pages* [-0-9,]*$//' | cmp - quotes
+"$PROGRAM" shop check > /dev/null
+"$PROGRAM" shop cabinet reprice B7 1000000 | tail -n 1 | grep -q '^repriced 2 cabinets in 1 project$'
