@@ -21,8 +21,14 @@ pub data Item { code: Name, price: Price, quantity: Quantity = 1, note: Note = "
 pub data Cabinet { id: Int, item: Item }
 pub data Design { id: Int, title: Name, cabinets: List<Cabinet> = [] }
 
+spec fn Design.exact_total(self) -> Int {
+  @cabinets.sum(cabinet => cabinet.item.price.units * cabinet.item.quantity)
+}
+
 // In cents, since a total can be too large for Money, though each price fits.
 pub fn Design.total(self) -> i128 {
+  claim result == @exact_total()
+
   var cents = i128(0)
   for cabinet in @cabinets {
     cents += i128(cabinet.item.price.units) * i128(cabinet.item.quantity)
@@ -307,8 +313,45 @@ pub fn Project.edit_cabinet(edit self, id: Int, change: fn(edit Item)) {
 // A design in which this many cabinets got a new price, with its totals in cents.
 pub data RepricedDesign { id: Int, cabinets: Int, was: i128, now: i128 }
 
+spec fn Cabinet.at_price(self, code: Name, price: Price) -> Cabinet {
+  if @item.code == code { Cabinet { id: @id, item: Item { ..@item, price } } } else { self }
+}
+
+spec fn Design.at_price(self, code: Name, price: Price) -> Design {
+  Design { ..self, cabinets: @cabinets.map(cabinet => cabinet.at_price(code, price)) }
+}
+
+spec fn Design.lines_to_reprice(self, code: Name, price: Price) -> Int {
+  @cabinets.count(cabinet => cabinet.at_price(code, price) != cabinet)
+}
+
+// The same project, but that every cabinet with this code has this price.
+pub spec fn Project.at_price(self, code: Name, price: Price) -> Project {
+  Project { header: @header, designs: @designs.map(design => design.at_price(code, price)) }
+}
+
+// The report has just those designs that this price changes, in order and with the right numbers.
+pub spec fn is_reported(
+  reported: [RepricedDesign],
+  designs: [Design],
+  code: Name,
+  price: Price,
+) -> Bool {
+  changed = designs.filter(was => was.at_price(code, price) != was)
+  reported.size == changed.size and every at, was in changed {
+    reported[at].id == was.id
+      and reported[at].cabinets == was.lines_to_reprice(code, price)
+      and reported[at].was == was.exact_total()
+      and reported[at].now == was.at_price(code, price).exact_total()
+  }
+}
+
 // Returns how many cabinets had that code and another price.
 fn Design.reprice(edit self, code: Name, price: Price) -> Int {
+  claim self == (old self).at_price(code, price)
+  claim result == (old self).lines_to_reprice(code, price)
+  claim (result == 0) == (self == old self)
+
   var changed = 0
   for edit cabinet in @cabinets {
     if cabinet.item.code == code and cabinet.item.price != price {
@@ -322,6 +365,21 @@ fn Design.reprice(edit self, code: Name, price: Price) -> Int {
 
 // Gives this price to every cabinet that has this code. Returns the designs that changed, in order.
 pub fn Project.reprice(edit self, code: Name, price: Price) -> List<RepricedDesign> {
+  claim self == (old self).at_price(code, price)
+  claim is_reported(result, old @designs, code, price)
+
+  // No quote changes without a word, and no customer is charged a new price for anything else.
+  claim result.is_empty() == (self == old self)
+  claim @has_designs_of(old self)
+  claim every at, was in old @designs {
+    lines = @designs[at].cabinets
+    lines.size == was.cabinets.size and every index, cabinet in was.cabinets {
+      lines[index].id == cabinet.id
+        and Item { ..lines[index].item, price: cabinet.item.price } == cabinet.item
+        and (cabinet.item.code == code or lines[index] == cabinet)
+    }
+  }
+
   var changed = List<RepricedDesign>()
   for edit design in @designs {
     was = design.total()
