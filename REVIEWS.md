@@ -79,3 +79,58 @@ README.md or NOTES.md names each of the first six, but they could still hurt.
   projects, `list` went from 0.6 s to 12 s.
 - **A link that leads out of the store** is denied with 3, as when `log` is a link to another disk,
   or a copy goes to `shop/backups/monday` and `backups` is a link. A link to the store itself works.
+
+## 2027-01-07, second review, at 82d4c94
+The code is the same as above, so those three bugs still stand. Tried on the built program:
+- About 42,000 power cuts, by replaying its real system calls on a model disk that drops unsynced
+  sectors and renames, with 800 kills among the commands. Every store passed `check`, with each edit
+  whole or absent, and none lost that had been reported or shown. No real disk was unplugged.
+- 23,500 edits, reads, checkpoints and copies, eight at a time, of which 3,400 were killed and others
+  suspended. No reported edit was lost, and no copy had half of one.
+- 63,000 edits and batches on 1,570 stores with flipped bits or a cut file, beside a healthy twin.
+  Then each was salvaged, mended and compared. Only the damaged projects were ever refused or lost.
+- Files and folders that can't be read or written (as root without its capabilities), a colleague's
+  files, a low limit on open files, odd folder names, options and shell quoting, non-blocking pipes,
+  a terminal that hangs up, recovery of a 100 MB log, and a copy of 1,200,000 cabinets.
+
+### Bugs
+**4. A batch says that it passed over a damaged page, but puts rows on it, even a new project's.**
+
+    quotes s init
+    quotes s project add Ann; quotes s design add 1 Oak
+    quotes s checkpoint; cp s/rows old
+    quotes s cabinet add 1 1 B600 100
+    quotes s checkpoint; cp s/rows good; cp old s/rows   # as if the disk lost a write to page 1
+    quotes s check                                       # 3: the space map is wrong about page 1
+    printf 'project add Bob\ndesign add 1 Ash\nproject add Cy\n' | quotes s batch
+    quotes s pages
+
+Once the batch has noticed that page 1 is damaged, it should put no rows there (NOTES.md, rule 9).
+So it should stop with 3, since it edits Ann's project, or at least keep Cy's off that page. Unlike
+in bugs 1 and 2, this command does notice the damage, and says so.
+
+It exits with 0, and warns that it `passed over a page because the store is damaged: page 1 of rows
+doesn't have the room that the space map says`. Yet page 1 then has the new design and Cy's project,
+and `check` says `ok`, though Ann's cabinet is still missing. If the owner acts on that warning and
+mends the page (`quotes s checkpoint; dd if=good of=s/rows conv=notrunc`), both are lost: `fetch 3`
+exits with 3, and `--salvage` prints `lost project 3`.
+
+### For the owner to decide
+README.md or NOTES.md allows for each of these, but they could still hurt.
+- **`--salvage` can hide a loss that `check` found.** On the store above, before the batch, `check`
+  and `copy` exit with 3. `copy --salvage` names no loss and exits with 0, but its copy has Ann's
+  old total of 0.00. Any single edit to her project also turns `check` to `ok`, with no warning.
+- **One stray byte at the end of `rows`, `directory` or `space`**, as from `echo >> s/space`, stops
+  even `--salvage`, as if the log were old. Every quote is whole, but README.md says to restore a
+  backup. With `space` deleted altogether, `--salvage` rescues everything.
+- **`--salvage` without permission to read `rows`** calls the projects lost, makes an empty store and
+  exits with 0. Nothing says that the original is sound, and that only permission was lacking.
+- **After an edit is killed, those who may only read are shut out.** `fetch`, `list` and `copy` exit
+  with 3 and say just `"s/rows": access is denied`, until somebody who may write runs a command. So
+  backups from a read-only account can stop.
+- **One damaged page stops every backup, even if it's empty.** Edits pass over it and no command
+  mends it, so `copy` fails until the store is salvaged and restored.
+- **A batch whose writer dies between two lines** is saved as far as it got, and exits with 0. So a
+  script that removes a design and then rebuilds it can leave just the removal.
+- **Salvaging a damaged log gives numbers out again.** Bob's project 2 was lost with the log, and the
+  next customer became project 2. The only sign was `recent edits may be lost`.
