@@ -1108,3 +1108,52 @@ test "a repricing and another command at once act as if one ran after the other"
     }
   })
 }
+
+// Moves the store to `aside`, and puts its backup in its place, as README.md says to.
+fn restore() {
+  io.rename("s", "aside")
+  expect run_command("backup copy s").exit_code == 0
+}
+
+fn files_in(folder: Str) -> List<(Text, List<u8>?)> {
+  io.list_names("./{folder}").map(name => (name, read_file_bytes("{folder}/{name}")))
+}
+
+test "a batch goes with its store if a backup is restored meanwhile" with scenarios {
+  with_backup(() => {
+    // It's paused once it has read the store, and before it writes.
+    script = "cabinet reprice B600 2\nproject add Late\n"
+    (result, restored) = sim.pause_at_file_operation(
+      18,
+      1m,
+      () => run_command("s batch", input: script),
+      _ => {
+        restore()
+        files_in("s")
+      },
+    )
+
+    expect result.exit_code == 0 and result.stdout.ends_with("added project 5\n")
+    expect run_command("aside fetch 5").stdout.starts_with("project 5: Late\n")
+    expect restored == files_in("s")
+  })
+}
+
+test "an edit that's waiting for its turn or its input goes with its store too" with scenarios {
+  with_backup(() => {
+    turn = io.lock("s/")
+    single = start_command("s project add Late")
+    typed = start_command("s batch", piped_input: "project add Later\n")
+    wait(100ms)
+    restore()
+    restored = files_in("s")
+
+    _ = take turn
+    expect single.wait_for_exit(1m) == 0
+    typed.close_input()
+    expect typed.wait_for_exit(1m) == 0
+    expect run_command("aside fetch 5").stdout.starts_with("project 5: Late\n")
+    expect run_command("aside fetch 6").stdout.starts_with("project 6: Later\n")
+    expect restored == files_in("s")
+  })
+}
