@@ -1119,23 +1119,62 @@ fn files_in(folder: Str) -> List<(Text, List<u8>?)> {
   io.list_names("./{folder}").map(name => (name, read_file_bytes("{folder}/{name}")))
 }
 
-test "a batch goes with its store if a backup is restored meanwhile" with scenarios {
+// The ways to clear the store's name for a restore.
+type Clearing = move_folder | remove_folder | move_files
+
+fn Clearing.run(self) {
+  match self {
+    :move_folder => io.rename("s", "aside")
+    :remove_folder => io.remove_tree("s")
+    :move_files => {
+      io.make_folders("aside")
+      for name in io.list_names("s") { io.rename("s/{name}", "aside/{name}") }
+    }
+  }
+}
+
+// The edit only writes to the log, or ends with a checkpoint, or has to begin with a recovery.
+type Writing = commit | checkpoint | recovery
+
+test "whenever a backup is restored, an edit is whole in its own store and leaves the new one alone"
+    with scenarios {
+  set_time_limit(300s)
   with_backup(() => {
-    // It's paused once it has read the store, and before it writes.
-    script = "cabinet reprice B600 2\nproject add Late\n"
-    (result, restored) = sim.pause_at_file_operation(
-      18,
+    (clearing, writing, operation) = (each(Clearing.all), each(Writing.all), each(2..=170))
+    if writing is :recovery { write_file("s/log", stored_bytes("log") + [1]) }
+    note = "x".repeat(if writing is :checkpoint { 33_000 } else { 1 })
+    script = "project set 1 --customer Bo\nproject add Late --note {note}\n"
+    (result, restoring) = sim.pause_at_file_operation(
+      operation,
       1m,
       () => run_command("s batch", input: script),
       _ => {
-        restore()
-        files_in("s")
+        clearing.run()
+        start_command("backup copy s")
       },
     )
 
-    expect result.exit_code == 0 and result.stdout.ends_with("added project 5\n")
-    expect run_command("aside fetch 5").stdout.starts_with("project 5: Late\n")
-    expect restored == files_in("s")
+    // If the batch ended first, no operation was left out.
+    copier = restoring else return
+    expect operation < 170
+
+    // A batch that's tidying can leave a file in a folder that was emptied. That stops the restore.
+    if copier.wait_for_exit(1m) == 0 {
+      expect quotes("list") == run_command("backup list").stdout and stored_bytes("log").size < 100
+      for name in ["rows", "directory", "space"] {
+        expect read_file_bytes("s/{name}") == read_file_bytes("backup/{name}")
+      }
+    } else {
+      expect clearing is :move_files and copier.exit_code() == 1
+    }
+
+    // A folder that's moved whole is still the store that the batch began with.
+    expect result.exit_code == 0 or (result.exit_code == 3 and clearing is not :move_folder)
+    if clearing is :remove_folder { return }
+    listing = run_command("aside list").stdout
+    expect listing.contains("project 1: Bo,") == (result.exit_code == 0)
+    expect listing.contains("project 5: Late,") == (result.exit_code == 0)
+    expect run_command("aside check").exit_code == 0
   })
 }
 
