@@ -30,6 +30,8 @@
 14. Repricing changes nothing but the unit prices of cabinets that have that code, and none in a
     project before `--from`.
 15. Every design in which repricing changes a price is printed, with the right totals.
+16. An edit that exits with 0 is in the store that it began with, and never touches one that took
+    its place.
 
 ## Other rules
 - A project has a customer and a note, a design has a title, and a cabinet has a code, a unit price,
@@ -61,6 +63,8 @@
   Repeating an `add` that was made adds a second row, so fetch the project first.
 - Whatever a command shows is durable. So after a crash, even a fetch may have to finish the
   recovery, which needs permission to write and some free space.
+- An edit begins when its command starts, so a batch does before its input ends. If there's no
+  folder then, a batch looks again once it has its input.
 - If the disk fails after an edit is safe in the log, the command warns and still exits with 0.
 - A damaged project can't be fetched, edited or removed.
 - A page of rows is passed over if it has a wrong checksum, is cut off, can't be decoded or doesn't

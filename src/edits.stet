@@ -2,7 +2,7 @@
 import cli
 import io
 import ./page { ProjectId }
-import ./pager { Fault, Snapshot }
+import ./pager { Fault, Home, Snapshot }
 import ./project { Item, Line, Name, Note, Price, Project, Quantity, Refusal, RepricedDesign }
 import ./report
 import ./store { Move, Store }
@@ -92,8 +92,8 @@ pub program_only type Session {
   // No edit touches a page before the commit.
   claim every pub method { @store.has_only_read(old @store) }
 
-pub fn begin(folder: Path) -> Session {
-  var opened = store.open(folder, :writing)
+pub fn begin(take home: Home) -> Session {
+  var opened = Store(home.open(:writing))
   last_project = opened.last_project()
   Session { store: opened, last_project, last_stored: last_project }
 }

@@ -14,7 +14,7 @@ fn fetch(id: ProjectId) -> Project? {
 
 test "last means the newest, and a removed number isn't used again" {
   pager.create("s", 512)
-  var session = begin("s")
+  var session = begin(pager.find("s"))
   expect session.run("project add Ada") == "added project 1"
   expect session.run("project add Bo") == "added project 2"
   expect session.run("project remove last") == "removed project 2"
@@ -32,7 +32,7 @@ test "last means the newest, and a removed number isn't used again" {
 
 test "a set changes just the fields that it names, and can blank a note" {
   pager.create("s", 512)
-  var session = begin("s")
+  var session = begin(pager.find("s"))
   for line in [
     "project add Ada --note=Mill",
     "design add 1 Oak",
@@ -52,7 +52,7 @@ test "a set changes just the fields that it names, and can blank a note" {
 
 test "nothing is saved before the commit" {
   pager.create("s", 512)
-  var session = begin("s")
+  var session = begin(pager.find("s"))
   _ = session.run("project add Ada")
   _ = take session
   expect fetch(1) is none
@@ -60,11 +60,11 @@ test "nothing is saved before the commit" {
 
 test "a refused edit leaves no trace in the session" {
   pager.create("s", 512)
-  var session = begin("s")
+  var session = begin(pager.find("s"))
   expect session.run("design add 2 Oak") fails Refusal.no_project(2)
   _ = session.run("project add Ada")
   expect session.commit().warning is none
-  expect begin("s").last_project == 1
+  expect begin(pager.find("s")).last_project == 1
 }
 
 // The model keeps three flat tables, as a plain database would, and deletes children by hand.
@@ -258,12 +258,12 @@ test "edits agree with three plain tables" (steps: List<Step>) {
   }
 
   pager.create("s", 512)
-  var model = Model {}, session = begin("s")
+  var model = Model {}, session = begin(pager.find("s"))
   for step in start + [Step.commit] + steps + [Step.commit] {
     if step is :commit {
       expect session.commit().warning is none
       model.compare_with_store()
-      session = begin("s")
+      session = begin(pager.find("s"))
       continue
     }
 
@@ -306,7 +306,7 @@ test "a commit reports just the projects that it left on other pages, each once"
   crowd: List<Resize> = [:add(:small), :add(:small), :add(:small)]
   for batch in [crowd[..], first[..], second[..]] {
     before = places()
-    var session = begin("s")
+    var session = begin(pager.find("s"))
     for step in batch {
       _ = session.run(match step {
         :add(bulk) => "project add Ada --note={"x".repeat(bulk.note_size)}"

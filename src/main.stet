@@ -158,7 +158,7 @@ fn finish(take session: edits.Session, take output: Text) -> Text {
 }
 
 fn edit_once(folder: Path, request: Edit) -> Text {
-  var session = edits.begin(folder)
+  var session = edits.begin(pager.find(folder))
   done = session.apply(request)
   finish(session, "{done}\n")
 }
@@ -169,9 +169,11 @@ fn edit_batch(folder: Path) -> Text {
     last io.read_stdin returned input and (input.is_empty() or input.last() == '\n')
   }
 
-  // The input is read first, so that the store isn't locked while somebody types.
+  // The store is found now, in case it's moved while somebody types, but it's only locked after.
+  // What's wrong with the input is reported ahead of anything else.
+  found: pager.Home? = some(pager.find(folder)) catch _ { none }
   requests = batch.parse(io.read_stdin())
-  var session = edits.begin(folder)
+  var session = edits.begin(found else pager.find(folder))
   done = batch.apply(edit session, requests)
   finish(session, done)
 }
@@ -225,7 +227,7 @@ fn main() -> u8 {
         problem.message(),
       )
       pager.Fault(fault) => report_error(
-        if fault is :damaged(_) { exit_store_failed } else { exit_refused },
+        if fault is :damaged(_) | :taken_away { exit_store_failed } else { exit_refused },
         fault.message(),
       )
       pager.Unconfirmed(failed) => report_error(

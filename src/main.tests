@@ -582,7 +582,7 @@ test "two commands at once act as if one ran after the other" (
 
 test "a read waits behind a waiting edit, but not once that's killed" with scenarios {
   with_store(() => {
-    operation = each(1..=30)
+    operation = each(1..=45)
     (slow_read, was_waiting) = sim.pause_at_file_operation(
       operation,
       1m,
@@ -603,8 +603,8 @@ test "a read waits behind a waiting edit, but not once that's killed" with scena
     )
 
     expect slow_read.exit_code == 0
-    if operation == 10 { expect was_waiting == true }
-    if operation == 30 { expect was_waiting is none }  // So no operation was left out.
+    if operation == 17 { expect was_waiting == true }
+    if operation == 45 { expect was_waiting is none }  // So no operation was left out.
   })
 }
 
@@ -1141,6 +1141,9 @@ test "whenever a backup is restored, an edit is whole in its own store and leave
   set_time_limit(300s)
   with_backup(() => {
     (clearing, writing, operation) = (each(Clearing.all), each(Writing.all), each(2..=170))
+
+    // Until it has opened the rows, it has only found a folder, which may not have a store.
+    if clearing is not :move_folder and operation <= 9 { return }
     if writing is :recovery { write_file("s/log", stored_bytes("log") + [1]) }
     note = "x".repeat(if writing is :checkpoint { 33_000 } else { 1 })
     script = "project set 1 --customer Bo\nproject add Late --note {note}\n"

@@ -2,10 +2,11 @@
 //
 // A commit appends the new pages to the redo log and syncs it, and a read prefers the log's copy of
 // a page. The page files only change at a checkpoint, which can be repeated until it has finished.
-part remains, turns
+part home, remains, turns
 
 import clock { Timer }
 import crc
+import file_details
 import io
 import system { Disk }
 import ./page { PageNumber, Space }
@@ -17,7 +18,13 @@ const page_header_size = 6
 // Every command reads the whole log, so it's emptied once it's longer than this many pages.
 const max_log_pages = 64
 
-pub type Fault = no_store | already_exists | in_the_way(name: Text) | out_of_numbers | damaged(Text)
+pub type Fault =
+  | no_store
+  | already_exists
+  | in_the_way(name: Text)
+  | out_of_numbers
+  | taken_away
+  | damaged(Text)
 
 pub fn Fault.message(self) -> Text {
   match self {
@@ -25,6 +32,7 @@ pub fn Fault.message(self) -> Text {
     :already_exists => "there's already a store in that folder"
     :in_the_way(name) => "that folder has a file named {name}, which a new store would write over"
     :out_of_numbers => "the store has used all of its project or page numbers"
+    :taken_away => "the store's files were moved or removed meanwhile, so nothing was changed"
     :damaged(what) => "the store is damaged: {what}"
   }
 }
@@ -40,7 +48,7 @@ pub type Access = reading | writing
 
 // One turn at a store. Readers share their turns, and a writer has its own.
 pub program_only type Pager {
-  folder: Path,
+  home: Home,
   _lock: io.Lock,
   // One for each PageFile.
   files: List<io.File>,
@@ -108,30 +116,32 @@ pub spec fn Pager.has_only_read(self, earlier: Pager) -> Bool {
   (earlier.is_steady or not @is_steady) and identical(@snapshot(), earlier.snapshot())
 }
 
-fn log_path(folder: Path) -> Path { "{folder}/log" }
-fn receipt_path(folder: Path) -> Path { "{folder}/receipt" }
-fn file_path(folder: Path, file: PageFile) -> Path { "{folder}/{file.name}" }
 fn new_salt() -> u64 { Random.bytes(8).load_le64(0) }
 
 // The receipt is never synced. An old one or none at all is safe, and only notices less.
-fn open_receipt(folder: Path) -> io.File { io.open_to_write(receipt_path(folder), durable: false) }
+fn Home.open_receipt(self) -> io.File { @folder.open_to_write(@path("receipt"), durable: false) }
 
 // Names one of a store's files, other than its log, that has something in it. A killed init leaves
 // only empty ones.
-fn used_file(folder: Path) -> Text? {
-  for name in PageFile.all.map(file => "{file.name}") + ["receipt"] {
-    if io.stat("{folder}/{name}") is some(stat) and stat.size > 0 { return name }
+fn Home.used_file(self) -> Text? {
+  for name in companions {
+    if @folder.stat(@path(name)) is some(stat) and stat.size > 0 { return name }
   }
 
   none
 }
 
 // Fails unless a store can be made in this folder without writing over anything.
-pub fn check_vacant(folder: Path) {
+fn Home.check_vacant(self) {
   // The log is looked for last, since a store that's being made meanwhile gets that first.
-  used = used_file(folder)
-  if io.exists(log_path(folder)) { fail Fault.already_exists }
+  used = @used_file()
+  if @folder.exists(@path("log")) { fail Fault.already_exists }
   if used is some(name) { fail Fault.in_the_way(name) }
+}
+
+// The same, for a folder that may not be there yet.
+pub fn check_vacant(folder: Path) {
+  if io.stat(folder)?.kind is :folder { find(folder).check_vacant() }
 }
 
 // Begins the first turn at a new store. The folder only gets empty files, and isn't a store until
@@ -144,31 +154,43 @@ pub fn prepare(folder: Path, page_size: PageSize) -> Pager {
   claim if succeeds { result.page_size() == page_size }
 
   // It only makes files in a folder that has been checked, and puts nothing in them.
-  claim before io.open_to_write(_, _, _) { check_vacant(folder) returned _ }
-  claim never uses files except [files.read, io.make_folders, io.lock, io.open_to_write]
+  claim before io.Folder.open_to_write(opened, _, _, _, _) {
+    any Home.check_vacant(checked) returned _ { checked.folder.name == opened.name }
+  }
+
+  claim never uses files except [
+    files.read,
+    io.make_folders,
+    find,
+    io.Folder.lock,
+    io.Folder.open_to_write,
+  ]
 
   io.make_folders(folder)
-  lock = io.lock("{folder}/")
-  check_vacant(folder)
+  home = find(folder)
+  lock = home.folder.lock()
+  home.check_vacant()
 
   var files = List<io.File>()
-  for file in PageFile.all { files.push(io.open_to_write(file_path(folder, file))) }
-  _ = open_receipt(folder)
+  for file in PageFile.all { files.push(home.folder.open_to_write(home.path(file.name))) }
+  _ = home.open_receipt()
   header = redo.Header { page_size, salt: new_salt() }
-  Pager { folder, _lock: lock, files, header, log_size: 0, page_counts: header.page_counts }
+  Pager { home, _lock: lock, files, header, log_size: 0, page_counts: header.page_counts }
 }
 
-spec fn has_saved_log(folder: Path) -> Bool {
-  any io.save(path, _, durable) returned _ { path == log_path(folder) and durable }
+spec fn has_saved_log(home: Home) -> Bool {
+  any io.Folder.save(folder, path, _, _, durable) returned _ {
+    folder.name == home.folder.name and path == home.path("log") and durable
+  }
 }
 
 // Makes a prepared folder a store, with all of this turn's pages or not at all. It's the log that
 // makes a folder a store, so that's saved in one step with the pages in it, and then emptied.
 pub fn Pager.publish(take self) {
   // Nothing else is written, and nothing is reported, until the log has been saved durably.
-  claim if succeeds { has_saved_log(old @folder) }
-  claim before io.File.write_at(_, _, _) { has_saved_log(old @folder) }
-  claim before Pager.checkpoint(_) { has_saved_log(old @folder) }
+  claim if succeeds { has_saved_log(old @home) }
+  claim before io.File.write_at(_, _, _) { has_saved_log(old @home) }
+  claim before Pager.checkpoint(_) { has_saved_log(old @home) }
 
   // That log has a record of every page.
   claim before redo.record(salt, _, images) {
@@ -179,7 +201,8 @@ pub fn Pager.publish(take self) {
   claim before Pager.checkpoint(_) {
     any redo.begin returned begun {
       any redo.record(_, at, _) returned record {
-        at == begun.size and any io.save(_, data, _) returned _ { data == begun + record }
+        at == begun.size
+          and any io.Folder.save(_, _, data, _, _) returned _ { data == begun + record }
       }
     }
   }
@@ -191,13 +214,13 @@ pub fn Pager.publish(take self) {
 
   var log = redo.begin(@header)
   if not @staged.is_empty() { log.append(@record_at(log.size)) }
-  io.save(log_path(@folder), log)
+  @home.folder.save(@home.path("log"), log)
   if @staged.is_empty() { return }
 
   @log_size = log.size
   @logged = replace(edit @staged, Map())
   {
-    @seal(io.open_to_write(log_path(@folder), create: false))
+    @seal(@home.folder.open_to_write(@home.path("log"), create: false))
     @checkpoint()
   } catch cause {
     fail Untidy { cause }
@@ -207,8 +230,8 @@ pub fn Pager.publish(take self) {
 pub fn create(folder: Path, page_size: PageSize) { prepare(folder, page_size).publish() }
 
 // What it means that this folder has no log.
-fn no_log(folder: Path) -> Fault {
-  name = used_file(folder) else return :no_store
+fn Home.no_log(self) -> Fault {
+  name = @used_file() else return :no_store
   :damaged("it has a {name} file, but no log")
 }
 
@@ -224,22 +247,28 @@ fn check_log_knows(file: PageFile, size: Size, page_count: u32, page_size: PageS
   }
 }
 
-pub fn open(folder: Path, access: Access) -> Pager {
+pub fn open(folder: Path, access: Access) -> Pager { find(folder).open(access) }
+
+pub fn Home.open(take self, access: Access) -> Pager {
   // Recovery doesn't change a page file until the log that it's working from is durable.
-  claim before Pager.checkpoint(_) {
-    any io.save(path, _, durable) returned _ { path == log_path(folder) and durable }
-  }
+  claim before Pager.checkpoint(_) { has_saved_log(old self) }
 
   // What's saved afresh is every whole record that was read.
   claim before Pager.checkpoint(_) {
     any redo.parse(log, _) returned found {
-      any io.save(_, data, _) returned _ { log.slice(0, found.end) == data }
+      any io.Folder.save(_, _, data, _, _) returned _ { log.slice(0, found.end) == data }
     }
   }
 
-  lock = wait_for_turn(folder, access)
-  log = io.read(log_path(folder)) catch io.Error { reason: :missing, .. } { fail no_log(folder) }
-  receipt = io.read(receipt_path(folder)) catch io.Error { reason: :missing, .. } { List<u8>() }
+  lock = @wait_for_turn(access)
+  stored: List<u8>? = some(@folder.read(@path("log"))) catch io.Error { reason: :missing, .. } {
+    none
+  }
+
+  if access is :writing and @first_rows is some(rows) { @check_still_has(rows) }
+
+  log = stored else fail @no_log()
+  receipt = @folder.read(@path("receipt")) catch io.Error { reason: :missing, .. } { List<u8>() }
   redo.Contents { header, images, end, ending } = redo.parse(log, receipt) catch e {
     fail damaged_log(e)
   }
@@ -247,19 +276,23 @@ pub fn open(folder: Path, access: Access) -> Pager {
   if access is :reading and ending is :unsealed {
     // A power cut could still undo that commit, so it's made durable before anybody sees it.
     _ = take lock
-    return open(folder, :writing)
+    return @open(:writing)
   }
 
   var files = List<io.File>()
   for file in PageFile.all {
-    path = file_path(folder, file)
+    path = @path(file.name)
     files.push(
-      if access is :reading { io.open(path) } else { io.open_to_write(path, create: false) }
+      if access is :reading {
+        @folder.open(path)
+      } else {
+        @folder.open_to_write(path, create: false)
+      }
     )
   }
 
   var pager = Pager {
-    folder,
+    home: self,
     _lock: lock,
     files,
     header,
@@ -279,7 +312,7 @@ pub fn open(folder: Path, access: Access) -> Pager {
   if access is :writing and ending is not :clean {
     // If the last writer's sync failed, its record reads back but may never reach the disk, however
     // often it's synced. So it's saved afresh before anything is built on it.
-    io.save(log_path(folder), log[..end])
+    pager.home.folder.save(pager.home.path("log"), log[..end])
     pager.checkpoint()
   }
 
@@ -440,7 +473,7 @@ fn Pager.record_at(self, at: Size) -> List<u8> {
 // Notes that the whole log is durable.
 fn Pager.seal(self, log: io.File) {
   log.write_at(@log_size, redo.seal(@header.salt, @log_size))
-  open_receipt(@folder).write_at(0, redo.receipt(@header.salt, @log_size))
+  @home.open_receipt().write_at(0, redo.receipt(@header.salt, @log_size))
 }
 
 // Ends a writer's turn, and makes its changes durable. If this fails, all or none of them are made.
@@ -454,7 +487,7 @@ pub fn Pager.commit(take self) -> io.Error? {
 
   // What's made durable is a record of every changed page, at the end of the log.
   claim before write_durably(file, at, data) {
-    file.name == log_path(old @folder).display()
+    file.name == (old @home).folder.name_of((old @home).path("log"))
       and at == old @log_size
       and last redo.record returned record
       and data == record
@@ -471,8 +504,11 @@ pub fn Pager.commit(take self) -> io.Error? {
     at + data.size <= max_log_pages * old @header.page_size or Pager.checkpoint called
   }
 
-  // Opening the log syncs its name, in case the checkpoint that made it was killed before that.
-  log = io.open_to_write(log_path(@folder), create: true)
+  log = @home.folder.open_to_write(@home.path("log"), create: false)
+  @home.check_still_has(@files[Int(PageFile.rows)])
+
+  // The checkpoint that made the log may have been killed before it synced the log's name.
+  @home.folder.with_parent(@home.path("log"), (parent, _) => parent.sync())
   if @staged.is_empty() { return none }
 
   record = @record_at(@log_size)
@@ -500,12 +536,12 @@ pub fn Pager.checkpoint(edit self) {
   require @staged.is_empty()
 
   // The log is only replaced once all of its pages are in their files, and those have been synced.
-  claim before io.save(_, _, _) { are_writes_synced() }
-  claim before io.save(_, _, _) {
+  claim before io.Folder.save(_, _, _, _, _) { are_writes_synced() }
+  claim before io.Folder.save(_, _, _, _, _) {
     every address, body in old @logged { (old self).has_copied(address, body) }
   }
 
-  claim before io.save(_, _, durable) { durable }
+  claim before io.Folder.save(_, _, _, _, durable) { durable }
 
   // No file loses a page that it had when the log began, or one that has just been copied to it.
   claim before io.File.resize(file, size) {
@@ -520,13 +556,13 @@ pub fn Pager.checkpoint(edit self) {
     header.page_counts == old @page_counts and header.page_size == old @header.page_size
   }
 
-  claim before io.save(_, data, _) { last redo.begin returned begun and data == begun }
+  claim before io.Folder.save(_, _, data, _, _) { last redo.begin returned begun and data == begun }
   claim never uses files except [
     io.File.size,
     io.File.resize,
     io.File.write_at,
     io.File.sync,
-    io.save,
+    io.Folder.save,
   ]
 
   // Blocks that a failed checkpoint added may never reach the disk, even if they're written again.
@@ -558,7 +594,7 @@ pub fn Pager.checkpoint(edit self) {
 
   header = redo.Header { ..@header, salt: new_salt(), page_counts: @page_counts }
   empty_log = redo.begin(header)
-  io.save(log_path(@folder), empty_log)
+  @home.folder.save(@home.path("log"), empty_log)
   (@header, @log_size) = (header, empty_log.size)
   @logged.clear()
 }

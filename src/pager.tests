@@ -133,12 +133,10 @@ test "whichever log a store is left with, a checkpoint never costs a file any pa
     if is_checkpointed { checkpoint_now() }
   }
 
-  sizes = PageFile.all.map(file => io.read(file_path("s", file)).size)
+  sizes = PageFile.all.map(file => io.read("s/{file.name}").size)
   io.save("s/log", logs[chosen % logs.size])
   checkpoint_now() catch Fault.damaged(_) {}
-  for file in PageFile.all {
-    expect io.read(file_path("s", file)).size >= sizes[Int(file)]
-  }
+  for file in PageFile.all { expect io.read("s/{file.name}").size >= sizes[Int(file)] }
 }
 
 test "a store that has no receipt is read, and gets one from its next commit" {
@@ -333,6 +331,33 @@ test "edits that keep coming don't shut a read out until they stop" {
   expect 296ms <= turns[0].began <= 310ms
 }
 
+test "a store's file can be a link to a place inside its folder" {
+  make_used_store(true)
+  name = each("rows", "directory", "space", "log", "receipt")
+  io.make_folders("s/fast")
+  io.rename("s/{name}", "s/fast/{name}")
+  file_details.make_symlink_below(io.Folder.open_to_edit("s"), name, "fast/{name}")
+
+  fill(3, "next")
+  checkpoint_now()
+  expect bodies() == ["next", "next", "next"] and remaining() == (bodies(), false)
+  expect io.is_same_file("s/{name}", "s/fast/{name}")
+}
+
+test "an edit that's waiting doesn't take a store that's made in its emptied folder for its own" {
+  create("s", 512)
+  home = find("s")
+  for name in io.list_names("s") { io.remove("s/{name}") }
+  create("s", 512)
+  expect home.open(:writing) fails Fault.taken_away
+}
+
+test "a store works on a disk that can't sync a folder" {
+  Disk.can_sync_folders = false
+  make_used_store(true)
+  expect bodies() == ["new", "old"]
+}
+
 test "a store that can't be written can be read" {
   make_used_store(true)
   for name in io.list_names("s") { file_details.chmod("s/{name}", 0x124) }
@@ -414,7 +439,7 @@ test "there are no remains without a log that has a header and knows of every pa
 
   io.save("s/log", log)
   file = each(PageFile.all)
-  io.save(file_path("s", file), List.filled(3 * 512, u8(0)))
+  io.save("s/{file.name}", List.filled(3 * 512, u8(0)))
   expect remaining() fails Fault.damaged("{file.name} has pages that the log doesn't know of")
 }
 

@@ -28,20 +28,20 @@ fn read_to_failure(file: io.File) -> (List<u8>, Bool) {
   (found, true)
 }
 
-fn read_log_remains(folder: Path) -> redo.Contents {
-  file = io.open(log_path(folder)) catch io.Error { reason: :missing, .. } { fail no_log(folder) }
+fn Home.read_log_remains(self) -> redo.Contents {
+  file = @folder.open(@path("log")) catch io.Error { reason: :missing, .. } { fail @no_log() }
   (log, is_whole) = read_to_failure(file)
-  receipt = io.read(receipt_path(folder)) catch _ { List<u8>() }
+  receipt = @folder.read(@path("receipt")) catch _ { List<u8>() }
   var contents = redo.parse_to_damage(log, receipt) catch e { fail damaged_log(e) }
   if not is_whole { contents.ending = :damaged }
   contents
 }
 
 // Returns the file and its size, or none if it can't be read at all.
-fn open_remains(path: Path) -> (io.File, Size)? {
-  file = io.open(path) catch _ { return none }
-  stat = file.stat() catch _ { return none }
-  if stat.kind is :file { (file, stat.size) } else { none }
+fn Home.open_remains(self, file: PageFile) -> (io.File, Size)? {
+  opened = @folder.open(@path(file.name)) catch _ { return none }
+  stat = opened.stat() catch _ { return none }
+  if stat.kind is :file { (opened, stat.size) } else { none }
 }
 
 fn count_pages(log: redo.Contents, file: PageFile) -> u32 {
@@ -53,9 +53,9 @@ fn count_pages(log: redo.Contents, file: PageFile) -> u32 {
   count
 }
 
-fn read_pages(folder: Path, log: redo.Contents, file: PageFile) -> List<List<u8>?> {
+fn Home.read_pages(self, log: redo.Contents, file: PageFile) -> List<List<u8>?> {
   (page_size, count) = (log.header.page_size, count_pages(log, file))
-  opened = open_remains(file_path(folder, file))
+  opened = @open_remains(file)
   if opened is some((_, size)) { check_log_knows(file, size, count, page_size) }
 
   var logged = Map<Address, [u8]>(), bodies = List<List<u8>?>()
@@ -85,18 +85,19 @@ fn read_if_intact(source: io.File, address: Address, page_size: PageSize) -> Lis
 // Takes a turn as a read does. It only fails if the log can't say what the store's pages are.
 pub fn read_remains(folder: Path) -> Remains {
   // It only writes to recover a log that isn't damaged.
-  claim never uses files except [files.read, wait_for_turn, open]
-  claim before open(_, _) {
-    last read_log_remains returned log and log.ending is :unsealed
+  claim never uses files except [files.read, find, Home.wait_for_turn, Home.open]
+  claim before Home.open(_, _) {
+    last Home.read_log_remains returned log and log.ending is :unsealed
   }
 
-  lock = wait_for_turn(folder, :reading)
-  log = read_log_remains(folder)
-  rows = read_pages(folder, log, :rows)
-  directory = read_pages(folder, log, :directory)
+  home = find(folder)
+  lock = home.wait_for_turn(:reading)
+  log = home.read_log_remains()
+  rows = home.read_pages(log, :rows)
+  directory = home.read_pages(log, :directory)
 
   // The space map isn't needed, but it can show that the log is an old one.
-  if open_remains(file_path(folder, :space)) is some((_, size)) {
+  if home.open_remains(:space) is some((_, size)) {
     check_log_knows(:space, size, count_pages(log, :space), log.header.page_size)
   }
 
@@ -104,7 +105,7 @@ pub fn read_remains(folder: Path) -> Remains {
   // rescuing, so that's allowed to fail.
   _ = take lock
   if log.ending is :unsealed {
-    { _recovered = open(folder, :writing) } catch _ {}
+    { _recovered = home.open(:writing) } catch _ {}
   }
 
   Remains {

@@ -44,9 +44,9 @@ pub data Move { project: ProjectId, from: List<PageNumber>, to: List<PageNumber>
 
 pub data Placed { page: PageNumber, segment: Segment }
 
-pub fn open(folder: Path, access: pager.Access) -> Store {
-  Store { pages: pager.open(folder, access) }
-}
+pub fn Store.new(take pages: Pager) -> Store { Store { pages } }
+
+pub fn open(folder: Path, access: pager.Access) -> Store { Store(pager.open(folder, access)) }
 
 // Works as `Pager.commit` does.
 pub fn Store.commit(take self) -> io.Error? {

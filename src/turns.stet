@@ -62,11 +62,8 @@ fn wait_in(queue: io.File, access: Access) {
   }
 }
 
-fn wait_for_turn(folder: Path, access: Access) -> io.Lock {
-  // `open` reports what's wrong with that file, once it knows that there's a store.
-  queue: io.File? = some(io.open(file_path(folder, :rows))) catch _ { none }
+fn Home.wait_for_turn(self, access: Access) -> io.Lock {
+  queue = @open_rows()
   if queue is some(file) { wait_in(file, access) }
-  io.lock("{folder}/", shared: access is :reading) catch io.Error { reason: :missing, .. } {
-    fail Fault.no_store
-  }
+  @folder.lock(shared: access is :reading)
 }
