@@ -1199,3 +1199,66 @@ test "an edit that's waiting for its turn or its input goes with its store too" 
     expect restored == files_in("s")
   })
 }
+
+// Runs these commands and empties the log. Returns one of the store's files as it is then.
+fn keep_after(script: Str, name: Str) -> List<u8> {
+  _ = quotes("batch", script)
+  _ = quotes("checkpoint")
+  stored_bytes(name)
+}
+
+fn damaged(what: Str) -> CommandResult {
+  CommandResult { exit_code: 3, stderr: "quotes: the store is damaged: {what}\n" }
+}
+
+const wrong_room = "of rows doesn't have the room that the space map says"
+
+test "an edit on an old copy of a page doesn't destroy a project that has left it" with scenarios {
+  scenarios.run(main, autostart: false, () => {
+    _ = quotes("init --page-size 512")
+    crowd = "project add Ann --note {"0".repeat(150)}\nproject add Bob --note {"0".repeat(100)}\n"
+    old_rows = keep_after("{crowd}design add 2 Oak\n", "rows")
+    grow = "project set 1 --note {"0".repeat(350)}"
+    _ = quotes(grow)
+    new_rows = keep_after("cabinet add 2 1 B600 100\n", "rows")
+    write_file("s/rows", old_rows + new_rows[512..])
+
+    before = stored_files()
+    for command in [grow, "project remove 1", "design remove 1 7"] {
+      expect run_command("s {command}") == damaged("page 1 {wrong_room}")
+    }
+
+    expect stored_files() == before and quotes("fetch 2").contains("total 100.00\n")
+
+    // Bob's rows are on a healthy page, and Ann's can still be read.
+    expect quotes("design add 2 Ash") == "added design 2\n"
+    expect quotes("list").lines().size == 2
+  })
+}
+
+// Makes a store whose page 1 is an old copy, from before Ann's cabinet.
+fn with_lost_cabinet(scene: fn()) {
+  scenarios.run(main, autostart: false, () => {
+    _ = quotes("init")
+    old_rows = keep_after("project add Ann\ndesign add 1 Oak\n", "rows")
+    _ = keep_after("cabinet add 1 1 B600 100\n", "rows")
+    write_file("s/rows", old_rows)
+    scene()
+  })
+}
+
+test "a batch doesn't write on a page that it passed over" with scenarios {
+  with_lost_cabinet(() => {
+    before = stored_files()
+    expect run_command("s batch", input: "project add Bob\ndesign add 1 Ash\nproject add Cy\n")
+      == damaged("page 1 {wrong_room}")
+    expect stored_files() == before
+  })
+}
+
+test "a repricing warns of a project on an old page, which may have lost that code" with scenarios {
+  with_lost_cabinet(() => {
+    expect run_command("s cabinet reprice B600 120")
+      == CommandResult { stdout: nothing_repriced, stderr: not_repriced(1, "page 1 {wrong_room}") }
+  })
+}
