@@ -1,5 +1,6 @@
 import system { FakeDisk }
 import ./audit
+import ./old_copies { Heft, Mishap, Slot, survey }
 
 with Fs, Disk, FileInfo, FileControl = FakeDisk.new()
 
@@ -326,5 +327,90 @@ test "a commit reports just the projects that it left on other pages, each once"
     }
 
     expect moves.sorted_by(move => move.project) == expected
+  }
+}
+
+type Request = add(Heft) | set(Slot, Heft) | remove(Slot) | reprice
+
+// What a fetch finds of each of the first `count` projects, with none for one that it can't read.
+fn fetch_each(count: Int) -> List<(Bool, Project?)> {
+  var found = List<(Bool, Project?)>()
+  for id in 1..=count {
+    found.push((true, fetch(ProjectId(id))) catch Fault(_) { (false, none) })
+  }
+
+  found
+}
+
+test "whichever writes were lost, a batch leaves contradicted pages and other projects alone" (
+  mishap: Mishap,
+  requests: [Request; 3],
+) {
+  mishap.make_store()
+  before = survey()
+  fetched = fetch_each(before.directory.size)
+
+  var session = begin(pager.find("s")), last = fetched.size, edited = Set<Int>()
+  for request in requests {
+    (id, line) = match request {
+      :add(heft) => {
+        last += 1
+        (last, "project add Cy --note={"x".repeat(heft.note_size)}")
+      }
+      :set(slot, heft) => (slot + 1, "project set {slot + 1} --note={"y".repeat(heft.note_size)}")
+      :remove(slot) => (slot + 1, "project remove {slot + 1}")
+      :reprice => {
+        _ = session.run("cabinet reprice B0 2")
+        for at, (is_readable, found) in fetched {
+          is_damaged = not is_readable or before.bad_page_of(at + 1) is not none
+          expect session.unreadable.has(ProjectId(at + 1)) == is_damaged
+          if found is not none and not is_damaged { _ = edited.add(at + 1) }
+        }
+
+        continue
+      }
+    }
+
+    if fetched.get(id - 1) is some((false, _)) {
+      expect session.run(line) fails Fault.damaged(_)
+    } else if before.bad_page_of(id) is some(number) {
+      expect session.run(line) fails Fault.damaged(what) and what.starts_with("page {number} ")
+    } else {
+      _ = session.run(line) catch Refusal(_) { continue }
+      _ = edited.add(id)
+    }
+  }
+
+  drafts = copy session.drafts
+  committed = session.commit() catch Fault(fault) {
+    // A page can't be added while the space map lacks those before it.
+    expect fault == Fault.damaged("page 1 of space is too short")
+    expect before.rooms.size < before.rows.size
+    return
+  }
+
+  after = survey()
+  for at, contents in before.rows {
+    is_passed_over = committed.passed_over.any(fault => fault.message().contains("page {at + 1} "))
+    if is_passed_over { expect before.is_contradicted(at + 1) }
+    if before.is_contradicted(at + 1) {
+      expect after.rows[at] == contents and after.is_contradicted(at + 1)
+    }
+  }
+
+  for at, found in fetch_each(last) {
+    if edited.has(at + 1) {
+      expect found == (true, drafts[ProjectId(at + 1)])
+    } else {
+      expect found == fetched[at]
+    }
+  }
+
+  // That takes in the rows that the directory doesn't lead to, which may be the only ones.
+  for id in 1..=12 {
+    if edited.has(id) { continue }
+    expect Set.of(after.rows_of(id).map(segment => segment.rows))
+      == Set.of(before.rows_of(id).map(segment => segment.rows))
+    expect after.rows_of(id).size == before.rows_of(id).size
   }
 }
