@@ -1,10 +1,8 @@
 # Notes
 
 ## Open questions
-- What should `cabinet reprice` do about a project whose rows are damaged? Stopping would let one
-  page keep healthy projects from being edited, against rule 9. So it reprices the others, names
-  that one in a warning and exits with 0, as an edit that passes over a page does. A script that
-  only looks at the exit code won't hear that the project was left out.
+- Is a page of rows contradicted if the space map is readable, but ends before it? The map has no
+  room for it at all, and `check` fails, so it counts as contradicted.
 
 ## Rules that must always hold
 1. A project that's small enough for one page is kept on one page.
@@ -20,8 +18,8 @@
    a reported edit is reported too. Both are within the limits that README.md gives.
 8. A batch that's cut off within a line changes nothing.
 9. A damaged page of rows never stops a new project being added, or one that's on other pages being
-   listed, fetched or edited. No edit puts rows on that page. An old copy of a page only counts if
-   it's noticed.
+   listed, fetched or edited. No edit puts rows on that page. A contradicted page counts as
+   damaged, but any other old copy of a page only counts if it's noticed.
 10. Reads that keep coming never keep an edit waiting for good, and no read sees half an edit.
 11. A copy has every quote just as it was at one moment, or isn't a store at all. Only `--salvage`
     leaves anything out, and never without saying so, within README.md's limits on noticing damage.
@@ -32,6 +30,9 @@
 15. Every design in which repricing changes a price is printed, with the right totals.
 16. An edit that exits with 0 is in the store that it began with, and never touches one that took
     its place.
+17. No edit writes on a contradicted page, or loses rows of a project that it wasn't asked to change.
+    A page of rows is contradicted if readable pages show that the directory doesn't lead to some of
+    its rows, or that the space map has the wrong room for it.
 
 ## Other rules
 - A project has a customer and a note, a design has a title, and a cabinet has a code, a unit price,
@@ -52,8 +53,9 @@
   a neighbor out, though a later line would have made room.
 - `cabinet reprice` refuses `--from 0`, and `--from last` in a store that has never had a project.
 - A repricing only counts as editing a project if it changes a price there.
-- A repricing passes over each project whose rows are damaged or contradict themselves, whether or
-  not it has the code. A batch names each just once. Projects before `--from` aren't read.
+- A repricing passes over each project whose rows are damaged, contradict themselves or are on a
+  contradicted page, whether or not it has the code. A batch names each just once. Projects before
+  `--from` aren't read.
 - An edit or a batch reports one move for each project that was there before, and is on other pages
   afterward.
 - `checkpoint` takes its turn as an edit does, and so does a read that has to finish a recovery.
@@ -67,10 +69,13 @@
   folder then, a batch looks again once it has its input.
 - If the disk fails after an edit is safe in the log, the command warns and still exits with 0.
 - A damaged project can't be fetched, edited or removed.
-- A page of rows is passed over if it has a wrong checksum, is cut off, can't be decoded or doesn't
-  have the room that the space map says. Nothing is saved about that, so each edit that would have
-  used the page warns again, and a page that's mended is used again. Edits pass over a page that has
-  the wrong room though it may be the space map that's the old copy.
+- An edit that names a project on a contradicted page exits with 3, even if it would otherwise have
+  been refused, or changed nothing. An old copy of a project's rows there doesn't stop edits to the
+  rows that the directory leads to.
+- A page of rows is passed over if it has a wrong checksum, is cut off, can't be decoded or is
+  contradicted. Nothing is saved about that, so each edit that would have used the page warns again,
+  and a page that's mended is used again. A page that a divided project shares counts as
+  contradicted.
 - A read that the disk itself fails still stops an edit, as does a damaged page of the directory or
   the space map that the edit needs.
 - `list` says that a project can't be read whenever its fetch would exit with 3. That takes in a

@@ -42,9 +42,7 @@ pub fn check(edit opened: Store) -> Totals {
       fail Fault.damaged("page {number} has rows that the directory doesn't lead to")
     }
 
-    if contents.segments.size > 1 and contents.segments.any(segment => not segment.is_whole()) {
-      fail Fault.damaged("a divided project shares page {number}")
-    }
+    if contents.is_wrongly_shared() { fail Fault.damaged("a divided project shares page {number}") }
 
     if rooms[number - 1] != contents.room(opened.pages.space()) {
       fail Fault.damaged("the space map is wrong about page {number}")

@@ -105,7 +105,7 @@ fn Session.change<E>(
 ) -> Text {
   id = target.project_id(() => @last_project)
   if not @drafts.has(id) {
-    @drafts[id] = @store.fetch(id) else fail Refusal.no_project(id)
+    @drafts[id] = @store.fetch_to_edit(id) else fail Refusal.no_project(id)
   }
 
   edit draft = @drafts.get(id) else panic("it was just added")
@@ -301,7 +301,7 @@ fn Session.reprice_project(
     return edited.reprice(code, price)
   }
 
-  found = @store.fetch(id) catch Fault(damage) {
+  found = @store.fetch_to_edit(id) catch Fault(damage) {
     // Damaged rows mustn't stop other projects being edited, but a damaged directory stops any
     // edit.
     @store.check_directory(id)

@@ -77,7 +77,8 @@ pub fn survey() -> Survey {
 // The pages on which the directory leads to this project's rows.
 pub fn Survey.pages_of(self, id: Int) -> List<Int> {
   var found = List<Int>(), number = Int(@directory.get(id - 1) else 0)
-  while @rows.get(number - 1)?.segment(ProjectId(id)) is some(segment) and segment.part == found.size {
+  while @rows.get(number - 1)?.segment(ProjectId(id)) is some(segment)
+      and segment.part == found.size {
     found.push(number)
     number = Int(segment.next else 0)
   }

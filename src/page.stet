@@ -38,6 +38,16 @@ pub fn Page.room(self, space: Space) -> Int {
   if @segments.all(segment => segment.is_whole()) { space - @used() } else { 0 }
 }
 
+// Whether a divided project shares this page, as no edit lets one do.
+pub fn Page.is_wrongly_shared(self) -> Bool {
+  @segments.size > 1 and @segments.any(segment => not segment.is_whole())
+}
+
+// The projects that the directory should give this as the first page of.
+pub fn Page.first_parts(self) -> List<u32> {
+  @segments.filter_map(segment => if segment.part == 0 { some(u32(segment.project)) } else { none })
+}
+
 pub spec fn segment_of(segments: [Segment], project: ProjectId) -> Segment? {
   claim if result is some(found) { found.project == project and segments.has(found) }
   claim (result is none) == every segment in segments { segment.project != project }

@@ -1,7 +1,7 @@
 // A list of numbers that's kept in a file of pages, and counted from 1. The directory is one, with
 // each project's first page, and the space map is another, with each page's room.
 import ./page { PageNumber, Space }
-import ./pager { Pager, Snapshot }
+import ./pager { Fault, Pager, Snapshot }
 import ./redo { Address, PageFile }
 
 const entry_size = 4
@@ -51,6 +51,25 @@ pub fn get(edit pages: Pager, file: PageFile, index: u32) -> u32? {
   (address, offset) = locate(pages, file, index)
   if address.number > pages.page_count(file) { return none }
   pages.read(address).le32(offset)
+}
+
+// Whether a readable page shows that one of these entries is missing, or isn't `value`.
+pub fn denies(edit pages: Pager, file: PageFile, indexes: [u32], value: Int) -> Bool {
+  claim pages.has_only_read(old pages)
+
+  // A page of rows can have thousands of projects, so each page of the list is only read once.
+  var bodies = Map<Address, List<u8>?>()
+  for index in indexes {
+    (address, offset) = locate(pages, file, index)
+    if address.number > pages.page_count(file) { return true }
+    if not bodies.has(address) {
+      bodies[address] = some(pages.read(address)) catch Fault(_) { none }
+    }
+
+    if bodies.get(address) is some(some(body)) and body.le32(offset) != value { return true }
+  }
+
+  false
 }
 
 // Changes an entry, or adds the one after the last.

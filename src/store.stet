@@ -20,6 +20,8 @@ pub program_only type Store {
   search: FirstFit? = none,
   // What's wrong with each page that the search has passed over.
   pub readonly passed_over: List<Fault> = [],
+  // The pages of rows that this turn may write on: those that it has checked or added.
+  trusted: Set<PageNumber> = Set(),
 }
 
 pub spec fn Store.now(self) -> Snapshot { @pages.snapshot() }
@@ -107,6 +109,35 @@ pub fn Store.read_page(edit self, number: PageNumber) -> Page {
   decode_page(number, @pages.read(rows_page(number)))
 }
 
+// Fails if the directory or the space map contradicts this page. One of them is then an old copy,
+// which has a good checksum, and an edit that believed the wrong one could destroy a quote.
+//
+// A later part of a divided project isn't looked up. It's only reached by way of the part before
+// it, or else because the space map has the wrong room for it.
+fn Store.check_page(edit self, number: PageNumber) {
+  claim @has_only_read(old self)
+
+  if @trusted.has(number) { return }
+  contents = @read_page(number)
+  if page_list.denies(edit @pages, :space, [number], contents.room(@pages.space())) {
+    fail wrong_room(number)
+  }
+
+  if page_list.denies(edit @pages, :directory, contents.first_parts(), number) {
+    fail pager.damaged_page(rows_page(number), "has rows that the directory doesn't lead to")
+  }
+
+  if contents.is_wrongly_shared() {
+    fail pager.damaged_page(rows_page(number), "is shared by a divided project")
+  }
+
+  _ = @trusted.add(number)
+}
+
+fn wrong_room(number: PageNumber) -> Fault {
+  pager.damaged_page(rows_page(number), "doesn't have the room that the space map says")
+}
+
 fn Store.write_page(edit self, number: PageNumber, contents: Page) {
   spec before = (old self).now()
   claim @pages.follows(old @pages)
@@ -132,6 +163,7 @@ fn Store.write_page(edit self, number: PageNumber, contents: Page) {
       or Pager.read(_, address) returned _
   }
 
+  if number <= @pages.page_count(:rows) { @check_page(number) } else { _ = @trusted.add(number) }
   body = contents.encode()
 
   // An edit to a divided project often leaves most of its pages alone, and those aren't logged.
@@ -169,11 +201,8 @@ fn Store.read_offered(edit self, number: PageNumber, room: u32) -> Page {
   claim if succeeds and @pages.is_steady { is_on_page(@now(), number, result) }
 
   contents = decode_page(number, @pages.probe(rows_page(number)))
-
-  // An old copy of the page has a good checksum.
-  if contents.room(@pages.space()) != room {
-    fail pager.damaged_page(rows_page(number), "doesn't have the room that the space map says")
-  }
+  @check_page(number)
+  if contents.room(@pages.space()) != room { fail wrong_room(number) }
 
   contents
 }
@@ -268,7 +297,6 @@ pub fn Store.pages_of(edit self, id: ProjectId) -> List<PageNumber> {
 
 pub fn Store.fetch(edit self, id: ProjectId) -> Project? {
   spec before = (old self).now()
-  spec pieces = pieces_of(before, id)
   claim @has_only_read(old self)
 
   // Whatever the files hold, nobody is given a project that has a design or a cabinet twice.
@@ -283,18 +311,23 @@ pub fn Store.fetch(edit self, id: ProjectId) -> Project? {
 
   proof if is_sound(before) { has_a_home(before, id) }
 
+  put_together(id, @segments(id))
+}
+
+// Works as `fetch` does, but fails if the project is on a page that's contradicted.
+pub fn Store.fetch_to_edit(edit self, id: ProjectId) -> Project? {
+  claim @has_only_read(old self)
+
   segments = @segments(id)
+  for placed in segments { @check_page(placed.page) }
+  put_together(id, segments)
+}
+
+fn put_together(id: ProjectId, segments: [Placed]) -> Project? {
   if segments.is_empty() { return none }
 
   var stored = List<u8>()
-  for part, placed in segments {
-    invariant if @pages.is_steady and is_sound(before) {
-      stored == joined_end_to_end(pieces[..part])
-    }
-
-    stored.extend(placed.segment.rows)
-  }
-
+  for placed in segments { stored.extend(placed.segment.rows) }
   decode_project(id, stored)
 }
 

@@ -252,6 +252,67 @@ test "an old copy of a page is passed over, whether it has more room than it sho
     == [Fault.damaged("page 1 of rows doesn't have the room that the space map says")]
 }
 
+test "rows that the directory doesn't lead to stop a save, though the page has the right room" {
+  pager.create("s", 512)
+  change_and_checkpoint([(0, [1]), (1, [2])])
+  earlier = io.read("s/rows")
+  change_and_checkpoint([(1, []), (2, [2])])
+  io.save("s/rows", earlier)
+
+  var store = open("s", :writing)
+  fault = Fault.damaged("page 1 of rows has rows that the directory doesn't lead to")
+  expect store.save(1, kitchen([3])) fails Fault(found) and found == fault
+  expect store.remove(1) fails Fault(again) and again == fault
+  _ = store.save(4, kitchen([]))
+  expect store.pages_of(4) == [2] and store.passed_over == [fault]
+}
+
+test "a divided project isn't saved over a project that shares one of its pages" {
+  pager.create("s", 512)
+  change_and_checkpoint([(0, [10, 10])])
+  var pages = pager.open("s", :writing)
+  guest = Page.of(Segment { project: 2, rows: rows.encode(kitchen([])).bytes })
+  pages.write(rows_page(2), pages.read(rows_page(2)) + guest.encode())
+  page_list.set(edit pages, :directory, 2, 2)
+
+  var store = Store(pages)
+  expect store.save(1, kitchen([10, 11])) fails Fault.damaged(
+    "page 2 of rows is shared by a divided project"
+  )
+}
+
+// Projects 1 to 126 are on page 1 of the directory. Project 127 shares page 1 of rows with project
+// 1, and each of the others fills a page.
+fn make_wide_store() {
+  pager.create("s", 512)
+  var writer = open("s", :writing)
+  for id in 1..=140 {
+    _ = writer.save(ProjectId(id), kitchen([if id is 1 | 127 { 2 } else { 16 }]))
+  }
+
+  expect writer.pages_of(127) == [1] and writer.commit() is none
+  change_and_checkpoint([])
+}
+
+test "a page is checked against just the pages of the directory and the space map that cover it" {
+  make_wide_store()
+  var store = open("s", :writing)
+  _ = store.save(1, kitchen([3]))
+  expect store.pages.reads.keys().map(address => "{address.file.name} {address.number}").sorted()
+    == ["directory 1", "directory 2", "rows 1", "space 1"]
+}
+
+test "a page that can't be read contradicts nothing" {
+  make_wide_store()
+  io.open_to_write("s/directory").write_at(0, "spoiled")
+  var store = open("s", :writing)
+  _ = store.save(127, kitchen([3]))
+  expect store.fetch(127) == kitchen([3])
+
+  io.open_to_write("s/space").write_at(512, "spoiled")
+  expect store.fetch_to_edit(140) == kitchen([16])
+}
+
 test "a page that can't be decoded is passed over, and one that the store doesn't have isn't" {
   pager.create("s", 512)
   change_and_checkpoint([(0, [1])])
