@@ -1262,3 +1262,20 @@ test "a repricing warns of a project on an old page, which may have lost that co
       == CommandResult { stdout: nothing_repriced, stderr: not_repriced(1, "page 1 {wrong_room}") }
   })
 }
+
+test "a new customer doesn't take the number of one that an old directory lacks" with scenarios {
+  scenarios.run(main, autostart: false, () => {
+    _ = quotes("init")
+    old_directory = keep_after("project add Ann\n", "directory")
+    directory = keep_after("project add Bob\n", "directory")
+    write_file("s/directory", old_directory)
+
+    before = stored_files()
+    expect run_command("s project add Cy")
+      == damaged("page 1 of rows has project 2, whose number the directory hasn't given out")
+    expect stored_files() == before
+
+    write_file("s/directory", directory)
+    expect quotes("fetch 2").starts_with("project 2: Bob\n")
+  })
+}
