@@ -1,6 +1,7 @@
+import random
 import system { FakeDisk }
 import ./audit
-import ./old_copies { Heft, Mishap, Slot, survey }
+import ./old_copies { draw_note, survey }
 
 with Fs, Disk, FileInfo, FileControl = FakeDisk.new()
 
@@ -330,7 +331,7 @@ test "a commit reports just the projects that it left on other pages, each once"
   }
 }
 
-type Request = add(Heft) | set(Slot, Heft) | remove(Slot) | reprice
+type Request = add | set | remove | reprice
 
 // What a fetch finds of each of the first `count` projects, with none for one that it can't read.
 fn fetch_each(count: Int) -> List<(Bool, Project?)> {
@@ -342,23 +343,27 @@ fn fetch_each(count: Int) -> List<(Bool, Project?)> {
   found
 }
 
-test "whichever writes were lost, a batch leaves contradicted pages and other projects alone" (
-  mishap: Mishap,
-  requests: [Request; 3],
-) {
-  mishap.make_store()
+fn names_page(fault: Fault, number: Int) -> Bool {
+  fault is :damaged(what) and what.starts_with("page {number} of rows ")
+}
+
+test "whichever writes were lost, a batch leaves contradicted pages and other projects alone" {
+  set_time_limit(120s)
+  var rng = random.new(u64(each(0..2000)))
+  old_copies.make_store(edit rng)
   before = survey()
   fetched = fetch_each(before.directory.size)
 
   var session = begin(pager.find("s")), last = fetched.size, edited = Set<Int>()
-  for request in requests {
-    (id, line) = match request {
-      :add(heft) => {
+  for _ in 0..=rng.below(4) {
+    (target, note) = (1 + rng.below(last), draw_note(edit rng))
+    (id, line) = match Request.all[rng.below(4)] {
+      :add => {
         last += 1
-        (last, "project add Cy --note={"x".repeat(heft.note_size)}")
+        (last, "project add Cy --note={note}")
       }
-      :set(slot, heft) => (slot + 1, "project set {slot + 1} --note={"y".repeat(heft.note_size)}")
-      :remove(slot) => (slot + 1, "project remove {slot + 1}")
+      :set => (target, "project set {target} --note={note}")
+      :remove => (target, "project remove {target}")
       :reprice => {
         _ = session.run("cabinet reprice B0 2")
         for at, (is_readable, found) in fetched {
@@ -381,17 +386,33 @@ test "whichever writes were lost, a batch leaves contradicted pages and other pr
     }
   }
 
-  drafts = copy session.drafts
+  // A number that's on one of these pages would be given out twice, now or later.
+  var unlisted = List<Int>()
+  for at, contents in before.rows {
+    if contents.segments.any(segment => segment.project > fetched.size) { unlisted.push(at + 1) }
+  }
+
+  (drafts, is_adding) = (copy session.drafts, last > fetched.size)
   committed = session.commit() catch Fault(fault) {
-    // A page can't be added while the space map lacks those before it.
-    expect fault == Fault.damaged("page 1 of space is too short")
-    expect before.rooms.size < before.rows.size
+    if fault == Fault.damaged("page 1 of space is too short") {
+      // A page can't be added while the space map lacks those before it.
+      expect before.rooms.size < before.rows.size
+    } else {
+      expect is_adding and unlisted.any(number => names_page(fault, number))
+    }
+
     return
+  }
+
+  // A batch that adds a project hasn't passed over such a page, for room or in a repricing.
+  skipped = committed.unreadable.filter((id, _) => fetched[id - 1].0).values()
+  for warning in committed.passed_over + skipped {
+    expect not (is_adding and unlisted.any(number => names_page(warning, number)))
   }
 
   after = survey()
   for at, contents in before.rows {
-    is_passed_over = committed.passed_over.any(fault => fault.message().contains("page {at + 1} "))
+    is_passed_over = committed.passed_over.any(fault => names_page(fault, at + 1))
     if is_passed_over { expect before.is_contradicted(at + 1) }
     if before.is_contradicted(at + 1) {
       expect after.rows[at] == contents and after.is_contradicted(at + 1)

@@ -1,5 +1,6 @@
 // Makes stores in which the disk has lost some writes, and says plainly what their pages show.
 import io
+import random { Rng }
 import ./page { Page, ProjectId, Segment }
 import ./page_list
 import ./pager
@@ -8,35 +9,23 @@ import ./redo { PageFile }
 import ./samples { kitchen }
 import ./store
 
-pub type Slot = Int where 0 <= it <= 5
+// On pages of 512 bytes, projects with the shorter notes share a page, and the longest are divided.
+const note_sizes = [0, 0, 100, 100, 200, 380, 600, 1100]
 
-// On pages of 512 bytes, the first three can share a page, and the last two are divided.
-pub table Heft | note_size: Int {
-  tiny         | 0
-  small        | 100
-  medium       | 200
-  large        | 380
-  huge         | 600
-  vast         | 1100
-}
+pub fn draw_note(edit rng: Rng) -> Text { "x".repeat(note_sizes[rng.below(note_sizes.size)]) }
 
-pub data Mishap {
-  // Each saves a project, or with none, removes it.
-  earlier: [(Slot, Heft?); 4],
-  later: [(Slot, Heft?); 4],
-  // The pages that are left as they were before the later changes.
-  old_rows: [Bool; 6],
-  has_old_directory: Bool,
-  has_old_space_map: Bool,
-}
-
-fn change(changes: [(Slot, Heft?)]) {
+// Adds, resizes or removes this many projects, and empties the log.
+fn change(edit rng: Rng, count: Int) {
   var opened = store.open("s", :writing)
-  for (slot, heft) in changes {
-    id = ProjectId(min(slot, Int(opened.last_project())) + 1)
+  for _ in 0..count {
+    id = ProjectId(min(rng.below(8), Int(opened.last_project())) + 1)
     var saved = kitchen([1])
-    saved.set_note(Note("x".repeat(heft?.note_size else 0)))
-    if heft is none { opened.remove(id) } else { _ = opened.save(id, saved) }
+    saved.set_note(Note(draw_note(edit rng)))
+    if id <= opened.last_project() and rng.below(5) == 0 {
+      opened.remove(id)
+    } else {
+      _ = opened.save(id, saved)
+    }
   }
 
   expect opened.commit() is none
@@ -44,21 +33,18 @@ fn change(changes: [(Slot, Heft?)]) {
   tidier.checkpoint()
 }
 
-// Makes the store "s", in which each project has a B0.
-pub fn Mishap.make_store(self) {
+// Makes the store "s", in which each project has a B0, and some pages missed the last changes.
+pub fn make_store(edit rng: Rng) {
   pager.create("s", 512)
-  crowd: List<(Slot, Heft?)> = [(0, :small), (1, :small), (2, :tiny)]
-  change(crowd + @earlier[..])
-  [rows, directory, space] = PageFile.all.map(file => io.read("s/{file.name}")) else {
-    panic("there are three files of pages")
-  }
-
-  change(@later)
-  if @has_old_directory { io.save("s/directory", directory) }
-  if @has_old_space_map { io.save("s/space", space) }
-  for index, is_old in @old_rows {
-    at = index * 512
-    if is_old and at < rows.size { io.open_to_write("s/rows").write_at(at, rows[at..at + 512]) }
+  change(edit rng, 5)
+  earlier = PageFile.all.map(file => io.read("s/{file.name}"))
+  change(edit rng, 1 + rng.below(4))
+  for index, file in PageFile.all {
+    for at in 0..earlier[index].size by 512 {
+      if rng.below(3) == 0 {
+        io.open_to_write("s/{file.name}").write_at(at, earlier[index][at..at + 512])
+      }
+    }
   }
 }
 
