@@ -19,7 +19,8 @@
 8. A batch that's cut off within a line changes nothing.
 9. A damaged page of rows never stops a new project being added, or one that's on other pages being
    listed, fetched or edited. No edit puts rows on that page. A contradicted page counts as
-   damaged, but any other old copy of a page only counts if it's noticed.
+   damaged, but any other old copy of a page only counts if it's noticed. The exception is that
+   `project add` stops if it comes upon a project whose number the directory hasn't given out.
 10. Reads that keep coming never keep an edit waiting for good, and no read sees half an edit.
 11. A copy has every quote just as it was at one moment, or isn't a store at all. Only `--salvage`
     leaves anything out, and never without saying so, within README.md's limits on noticing damage.
@@ -76,6 +77,8 @@
   contradicted. Nothing is saved about that, so each edit that would have used the page warns again,
   and a page that's mended is used again. A page that a divided project shares counts as
   contradicted.
+- A batch that adds a project stops with 3 if any of its lines passes over a contradicted page that
+  has a number which the directory hadn't given out when the batch began.
 - A read that the disk itself fails still stops an edit, as does a damaged page of the directory or
   the space map that the edit needs.
 - `list` says that a project can't be read whenever its fetch would exit with 3. That takes in a

@@ -371,6 +371,8 @@ pub fn Session.commit(take self) -> Committed {
     if draft is some(edited) { moves.append(opened.save(id, edited)) } else { opened.remove(id) }
   }
 
+  if @last_project > @last_stored { opened.check_ends_at(@last_stored) }
+
   // One save can push out a project that this session added, or that it goes on to move or remove.
   reported = joined(moves).filter(move => {
     move.project <= @last_stored and drafts.get(move.project) is not some(none)

@@ -22,6 +22,8 @@ pub program_only type Store {
   pub readonly passed_over: List<Fault> = [],
   // The pages of rows that this turn may write on: those that it has checked or added.
   trusted: Set<PageNumber> = Set(),
+  // The projects that it has found on contradicted pages, each with such a page.
+  doubted: Map<ProjectId, PageNumber> = Map(),
 }
 
 pub spec fn Store.now(self) -> Snapshot { @pages.snapshot() }
@@ -109,33 +111,50 @@ pub fn Store.read_page(edit self, number: PageNumber) -> Page {
   decode_page(number, @pages.read(rows_page(number)))
 }
 
-// Fails if the directory or the space map contradicts this page. One of them is then an old copy,
-// which has a good checksum, and an edit that believed the wrong one could destroy a quote.
+const wrong_room = "doesn't have the room that the space map says"
+
+// Says how the directory or the space map contradicts this page, if either does. Some page is then
+// an old copy, which has a good checksum, and an edit that believed it could destroy a quote.
 //
 // A later part of a divided project isn't looked up. It's only reached by way of the part before
 // it, or else because the space map has the wrong room for it.
+fn Store.contradiction(edit self, number: PageNumber, contents: Page) -> Text? {
+  claim @has_only_read(old self)
+
+  if page_list.denies(edit @pages, :space, [number], contents.room(@pages.space())) {
+    wrong_room
+  } else if page_list.denies(edit @pages, :directory, contents.first_parts(), number) {
+    "has rows that the directory doesn't lead to"
+  } else if contents.is_wrongly_shared() {
+    "is shared by a divided project"
+  } else {
+    none
+  }
+}
+
+// Fails if this page is contradicted.
 fn Store.check_page(edit self, number: PageNumber) {
   claim @has_only_read(old self)
 
   if @trusted.has(number) { return }
   contents = @read_page(number)
-  if page_list.denies(edit @pages, :space, [number], contents.room(@pages.space())) {
-    fail wrong_room(number)
-  }
-
-  if page_list.denies(edit @pages, :directory, contents.first_parts(), number) {
-    fail pager.damaged_page(rows_page(number), "has rows that the directory doesn't lead to")
-  }
-
-  if contents.is_wrongly_shared() {
-    fail pager.damaged_page(rows_page(number), "is shared by a divided project")
+  if @contradiction(number, contents) is some(problem) {
+    for segment in contents.segments { @doubted[segment.project] = number }
+    fail pager.damaged_page(rows_page(number), problem)
   }
 
   _ = @trusted.add(number)
 }
 
-fn wrong_room(number: PageNumber) -> Fault {
-  pager.damaged_page(rows_page(number), "doesn't have the room that the space map says")
+// Fails if this turn has come upon a project that's after `last`, the directory's last number when
+// the turn began. That project's number would otherwise be given out again.
+pub fn Store.check_ends_at(self, last: u32) {
+  for id, number in @doubted {
+    if id > last {
+      problem = "has project {id}, whose number the directory hasn't given out"
+      fail pager.damaged_page(rows_page(number), problem)
+    }
+  }
 }
 
 fn Store.write_page(edit self, number: PageNumber, contents: Page) {
@@ -202,7 +221,9 @@ fn Store.read_offered(edit self, number: PageNumber, room: u32) -> Page {
 
   contents = decode_page(number, @pages.probe(rows_page(number)))
   @check_page(number)
-  if contents.room(@pages.space()) != room { fail wrong_room(number) }
+  if contents.room(@pages.space()) != room {
+    fail pager.damaged_page(rows_page(number), wrong_room)
+  }
 
   contents
 }
