@@ -313,6 +313,27 @@ test "a page that can't be read contradicts nothing" {
   expect store.fetch_to_edit(140) == kitchen([16])
 }
 
+test "a page of the space map that's too short doesn't get healthy pages passed over" {
+  pager.create("s", 512)
+  var earlier = List<u8>()
+  for (first, last) in [(1, 120), (121, 140)] {
+    earlier = io.read("s/space")
+    var writer = open("s", :writing)
+    for id in first..=last {
+      _ = writer.save(ProjectId(id), kitchen([if id == 140 { 2 } else { 17 }]))
+    }
+
+    expect writer.commit() is none
+    change_and_checkpoint([])
+  }
+
+  io.open_to_write("s/space").write_at(0, earlier)
+  var store = open("s", :writing)
+  expect audit.check(edit store) fails Fault.damaged("the space map has the wrong number of pages")
+  _ = store.save(141, kitchen([]))
+  expect store.passed_over == [] and store.pages_of(141) == [140]
+}
+
 test "a page that can't be decoded is passed over, and one that the store doesn't have isn't" {
   pager.create("s", 512)
   change_and_checkpoint([(0, [1])])
