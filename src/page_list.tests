@@ -28,3 +28,21 @@ test "an entry that would leave a gap is reported as damage" {
   set(edit writer, :directory, 1, 7)
   expect set(edit writer, :directory, each(u32(3), 128, 253), 7) fails pager.Fault.damaged(_)
 }
+
+type EntryCount = Int where 0 <= it <= 126
+
+test "however short its pages are, a whole list has each entry where a lookup finds it" (
+  counts: [EntryCount; 3],
+) {
+  pager.create("s", 512)
+  var pages = pager.open("s", :writing)
+  for at, count in counts {
+    var body = List<u8>()
+    for offset in 0..count { body.put_le32(u32(at * 1000 + offset)) }
+    pages.write(Address { file: :space, number: PageNumber(at + 1) }, body)
+  }
+
+  all = entries(edit pages, :space)
+  expect all.size == size(edit pages, :space)
+  for at, found in all { expect found == get(edit pages, :space, u32(at + 1)) }
+}
