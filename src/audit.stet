@@ -32,7 +32,7 @@ pub fn check(edit opened: Store) -> Totals {
   }
 
   rooms = opened.rooms()
-  if rooms.size != totals.pages {
+  if rooms.size != totals.pages or rooms.has(none) {
     fail Fault.damaged("the space map has the wrong number of pages")
   }
 

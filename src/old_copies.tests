@@ -49,7 +49,7 @@ pub fn make_store(edit rng: Rng) {
 }
 
 // All of a store's pages.
-pub data Survey { rows: List<Page>, directory: List<u32>, rooms: List<u32> }
+pub data Survey { rows: List<Page>, directory: List<u32?>, rooms: List<u32?> }
 
 pub fn survey() -> Survey {
   var opened = store.open("s", :reading), rows = List<Page>()
@@ -62,7 +62,7 @@ pub fn survey() -> Survey {
 
 // The pages on which the directory leads to this project's rows.
 pub fn Survey.pages_of(self, id: Int) -> List<Int> {
-  var found = List<Int>(), number = Int(@directory.get(id - 1) else 0)
+  var found = List<Int>(), number = Int((@directory.get(id - 1) else none) else 0)
   while @rows.get(number - 1)?.segment(ProjectId(id)) is some(segment)
       and segment.part == found.size {
     found.push(number)
@@ -75,7 +75,7 @@ pub fn Survey.pages_of(self, id: Int) -> List<Int> {
 pub fn Survey.is_contradicted(self, number: Int) -> Bool {
   contents = @rows[number - 1]
   contents.segments.any(segment => not @pages_of(segment.project).has(number))
-    or @rooms.get(number - 1) != u32(contents.room(506))
+    or (@rooms.get(number - 1) else none) != u32(contents.room(506))
 }
 
 // The first of this project's pages that's contradicted.

@@ -100,11 +100,13 @@ pub fn set(edit pages: Pager, file: PageFile, index: u32, value: u32) {
   pages.write(address, body)
 }
 
-pub fn entries(edit pages: Pager, file: PageFile) -> List<u32> {
+// Returns none for each entry that an earlier page is too short for, as an old copy can be.
+pub fn entries(edit pages: Pager, file: PageFile) -> List<u32?> {
   claim pages.has_only_read(old pages)
 
-  var found = List<u32>()
+  var found = List<u32?>()
   for number in 1..=pages.page_count(file) {
+    found.grow_to((Int(number) - 1) * per_page(pages), none)
     body = pages.read(Address { file, number })
     for at in 0..body.size / entry_size { found.push(body.load_le32(at * entry_size)) }
   }

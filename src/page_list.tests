@@ -19,7 +19,7 @@ test "a list reads back, on either side of a page's end" {
   }
 
   expect size(edit reader, :directory) == count and size(edit reader, :space) == 0
-  expect entries(edit reader, :directory) == List.filled_by(count, at => u32(at * 7 + 7))
+  expect entries(edit reader, :directory) == List.filled_by(count, at => some(u32(at * 7 + 7)))
 }
 
 test "an entry that would leave a gap is reported as damage" {

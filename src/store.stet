@@ -192,7 +192,7 @@ fn Store.write_page(edit self, number: PageNumber, contents: Page) {
 }
 
 // What the space map says of each page.
-pub fn Store.rooms(edit self) -> List<u32> { page_list.entries(edit @pages, :space) }
+pub fn Store.rooms(edit self) -> List<u32?> { page_list.entries(edit @pages, :space) }
 
 fn Store.set_room(edit self, number: PageNumber, room: u32) {
   spec before = (old self).now()
@@ -246,7 +246,7 @@ fn Store.find_room(edit self, needed: Int) -> (PageNumber, Page) {
       and is_on_page(@now(), result.0, result.1)
   }
 
-  if @search is none { @search = FirstFit(@rooms()) }
+  if @search is none { @search = FirstFit(@rooms().map(room => room else 0)) }
   while @search is some(search) and search.find(needed) is some(index) {
     invariant @search is not none and @keeps_reservations(old self, none)
 
