@@ -1279,3 +1279,56 @@ test "a new customer doesn't take the number of one that an old directory lacks"
     expect quotes("fetch 2").starts_with("project 2: Bob\n")
   })
 }
+
+test "salvage names a project that it copies from an old page" with scenarios {
+  with_lost_cabinet(() => {
+    expect run_command("s check").exit_code == 3
+    expect quotes("copy t --salvage")
+      == "project 1 may be out of date\ncopied: 1 project, 1 design, 0 cabinets, 1 page\n"
+  })
+}
+
+test "an old space map, and then an old directory, put a page's projects in doubt" with scenarios {
+  scenarios.run(main, autostart: false, () => {
+    // Ann and Bob are on page 1, and the others on page 2.
+    _ = quotes("init --page-size 1024")
+    var script = ""
+    for (name, size) in [("Ann", 400), ("Bob", 400), ("Cy", 10), ("Di", 0)] {
+      script.add("project add {name} --note={"x".repeat(size)}\n")
+      script.add("design add last Oak\ncabinet add last 1 B600 100\n")
+    }
+
+    old_directory = keep_after(script, "directory")
+    old_space = keep_after("project add Eve\ndesign add last Oak\n", "space")
+    space = keep_after("cabinet add last 1 B600 100 --note xxx\n", "space")
+
+    write_file("s/space", old_space)
+    expect quotes("copy rescued --salvage") == """
+      project 3 may be out of date
+      project 4 may be out of date
+      project 5 may be out of date
+      copied: 5 projects, 5 designs, 5 cabinets, 2 pages
+
+      """
+    expect run_command("s batch", input: "project add Fay\ndesign add 3 Ash\nproject add Gil\n")
+      == damaged("page 2 {wrong_room}")
+
+    write_file("s/space", space)
+    write_file("s/directory", old_directory)
+    expect run_command("s project add Fay")
+      == damaged("page 2 of rows has project 5, whose number the directory hasn't given out")
+    expect quotes("copy rest --salvage") == """
+      lost project 5
+      project 3 may be out of date
+      project 4 may be out of date
+      copied: 4 projects, 4 designs, 4 cabinets, 2 pages
+
+      """
+    why = "page 2 of rows has rows that the directory doesn't lead to"
+    expect run_command("s cabinet reprice B600 120") == CommandResult {
+      stdout: "project 1, design 1: total was 100.00, now 120.00\n"
+        + "project 2, design 1: total was 100.00, now 120.00\nrepriced 2 cabinets in 2 projects\n",
+      stderr: not_repriced(3, why) + not_repriced(4, why),
+    }
+  })
+}
