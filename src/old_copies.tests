@@ -72,10 +72,23 @@ pub fn Survey.pages_of(self, id: Int) -> List<Int> {
   found
 }
 
+// The pages that have any of its rows.
+pub fn Survey.homes_of(self, id: Int) -> List<Int> {
+  List
+    .filled_by(@rows.size, at => at + 1)
+    .filter(number => @rows[number - 1].segment(ProjectId(id)) is not none)
+}
+
+pub fn Survey.has_stray_rows(self, number: Int) -> Bool {
+  @rows[number - 1].segments.any(segment => not @pages_of(segment.project).has(number))
+}
+
+pub fn Survey.has_wrong_room(self, number: Int) -> Bool {
+  (@rooms.get(number - 1) else none) != u32(@rows[number - 1].room(506))
+}
+
 pub fn Survey.is_contradicted(self, number: Int) -> Bool {
-  contents = @rows[number - 1]
-  contents.segments.any(segment => not @pages_of(segment.project).has(number))
-    or (@rooms.get(number - 1) else none) != u32(contents.room(506))
+  @has_stray_rows(number) or @has_wrong_room(number)
 }
 
 // The first of this project's pages that's contradicted.

@@ -1,5 +1,8 @@
 import io
+import random
 import system { FakeDisk }
+import ./old_copies
+import ./report
 import ./samples { kitchen }
 
 with Fs, Disk, FileInfo, FileControl = FakeDisk.new()
@@ -135,4 +138,31 @@ test "a page of the directory that's too short doesn't renumber the projects aft
 test "a page that can't be decoded is damaged" {
   remains = Remains { page_size: 512, directory: [none], rows: [[1, 2, 3]], is_log_damaged: true }
   expect rescue(remains).losses == Losses { may_have_others: true, may_have_edits: true }
+}
+
+test "whichever writes were lost, just the projects that come from contradicted pages are named" {
+  set_time_limit(120s)
+  var rng = random.new(u64(each(0..2000)))
+  old_copies.make_store(edit rng)
+  survey = old_copies.survey()
+
+  // A page that can't be read shows nothing.
+  spoiled = ["rows", "directory", "space"].get(rng.below(6))
+  if spoiled is some(name) { spoil(name, 1) }
+
+  found = rescued()
+  var expected = ""
+  for id in found.losses.projects { expected.add("lost project {id}\n") }
+  for at, copied in found.projects {
+    if copied is none { continue }
+    is_doubtful = match spoiled {
+      some("directory") => survey.homes_of(at + 1).any(number => survey.has_wrong_room(number))
+      some("space") => survey.pages_of(at + 1).any(number => survey.has_stray_rows(number))
+      else => survey.bad_page_of(at + 1) is not none
+    }
+
+    if is_doubtful { expected.add("project {at + 1} may be out of date\n") }
+  }
+
+  expect report.losses(found.losses) == expected
 }
