@@ -34,6 +34,7 @@
 17. No edit writes on a contradicted page, or loses rows of a project that it wasn't asked to change.
     A page of rows is contradicted if readable pages show that the directory doesn't lead to some of
     its rows, or that the space map has the wrong room for it.
+18. `--salvage` names every project that it copies from a contradicted page.
 
 ## Other rules
 - A project has a customer and a note, a design has a title, and a cabinet has a code, a unit price,

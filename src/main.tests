@@ -1293,7 +1293,7 @@ test "an old space map, and then an old directory, put a page's projects in doub
     // Ann and Bob are on page 1, and the others on page 2.
     _ = quotes("init --page-size 1024")
     var script = ""
-    for (name, size) in [("Ann", 400), ("Bob", 400), ("Cy", 10), ("Di", 0)] {
+    for (name, size) in [("Ann", 374), ("Bob", 375), ("Cy", 10), ("Di", 0)] {
       script.add("project add {name} --note={"x".repeat(size)}\n")
       script.add("design add last Oak\ncabinet add last 1 B600 100\n")
     }

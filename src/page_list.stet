@@ -130,3 +130,12 @@ pub fn remaining_entries(bodies: [List<u8>?], space: Space) -> List<u32?> {
 
   found
 }
+
+// Works as `denies` does, for one entry of the list that has these pages.
+pub fn remains_deny(bodies: [List<u8>?], space: Space, index: u32, value: Int) -> Bool {
+  require index >= 1
+
+  (fit, at) = (space / entry_size, Int(index) - 1)
+  slot = bodies.get(at / fit) else return true
+  slot is some(body) and body.le32(at % fit * entry_size) != value
+}

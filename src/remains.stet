@@ -9,6 +9,7 @@ pub data Remains {
   page_size: PageSize,
   directory: List<List<u8>?>,
   rows: List<List<u8>?>,
+  space_map: List<List<u8>?>,
   // If so, the pages are as the last whole edit before the damage left them.
   is_log_damaged: Bool,
 }
@@ -95,11 +96,7 @@ pub fn read_remains(folder: Path) -> Remains {
   log = home.read_log_remains()
   rows = home.read_pages(log, :rows)
   directory = home.read_pages(log, :directory)
-
-  // The space map isn't needed, but it can show that the log is an old one.
-  if home.open_remains(:space) is some((_, size)) {
-    check_log_knows(:space, size, count_pages(log, :space), log.header.page_size)
-  }
+  space_map = home.read_pages(log, :space)
 
   // The last commit is made durable, as for any read. A store that can't be written is still worth
   // rescuing, so that's allowed to fail.
@@ -112,6 +109,7 @@ pub fn read_remains(folder: Path) -> Remains {
     page_size: log.header.page_size,
     directory,
     rows,
+    space_map,
     is_log_damaged: log.ending is :damaged,
   }
 }

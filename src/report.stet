@@ -91,6 +91,7 @@ pub fn copied(totals: Totals) -> Text { "copied: {counts(totals)}\n" }
 pub fn losses(lost: Losses) -> Text {
   var out = ""
   for id in lost.projects { out.add("lost project {id}\n") }
+  for id in lost.out_of_date { out.add("project {id} may be out of date\n") }
   if lost.may_have_others { out.add("other projects may be lost\n") }
   if lost.may_have_edits { out.add("recent edits may be lost\n") }
   out

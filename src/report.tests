@@ -46,3 +46,15 @@ test "a fetch reports the pages that it read from the disk, and it reads only th
       == ["s/log", "s/receipt"].map(name => some(Fs.read.ok(Fs.files[name])))
   }
 }
+
+test "projects that may be out of date come straight after those that are lost" {
+  all = Losses { projects: [4], out_of_date: [2, 7], may_have_others: true, may_have_edits: true }
+  expect losses(all) == """
+    lost project 4
+    project 2 may be out of date
+    project 7 may be out of date
+    other projects may be lost
+    recent edits may be lost
+
+    """
+}

@@ -8,6 +8,8 @@ import ./store
 pub data Losses {
   // Those that the directory or a page of rows has, but that can't be put together, in order.
   projects: List<ProjectId> = [],
+  // Those that are rescued from a contradicted page, in order.
+  out_of_date: List<ProjectId> = [],
   // A project may have been only on pages that are damaged.
   may_have_others: Bool = false,
   may_have_edits: Bool = false,
@@ -40,38 +42,53 @@ fn find_homes(pages: [Page?]) -> Map<ProjectId, List<PageNumber>> {
   homes
 }
 
-// Follows a project's parts as a fetch does. Returns it, and how many parts it has.
-fn follow(pages: [Page?], id: ProjectId, first: PageNumber) -> (Project, Int)? {
-  var stored = List<u8>(), next = some(first), count = 0
+// Follows a project's parts as a fetch does. Returns it, and the pages that it came from.
+fn follow(pages: [Page?], id: ProjectId, first: PageNumber) -> (Project, List<PageNumber>)? {
+  var stored = List<u8>(), next = some(first), sources = List<PageNumber>()
   while next is some(number) {
     some(contents) = try pages.get(number - 1) else return none
     segment = try contents.segment(id)
-    if segment.part != count { return none }
+    if segment.part != sources.size { return none }
     stored.extend(segment.rows)
-    (next, count) = (segment.next, count + 1)
+    sources.push(number)
+    next = segment.next
   }
 
-  (store.decode_project(id, stored) catch _ { return none }, count)
+  (store.decode_project(id, stored) catch _ { return none }, sources)
 }
 
 // Puts a project together without the directory. If any part is left over, some page is an old
 // copy, and there's no telling which.
-fn piece_together(pages: [Page?], id: ProjectId, homes: [PageNumber]) -> Project? {
+fn piece_together(
+  pages: [Page?],
+  id: ProjectId,
+  homes: [PageNumber],
+) -> (Project, List<PageNumber>)? {
   first = try homes.first_where(number => pages[number - 1]?.segment(id)?.part == 0)
-  (found, count) = try follow(pages, id, first)
-  if count == homes.size { found } else { none }
+  found = try follow(pages, id, first)
+  if found.1.size == homes.size { found } else { none }
 }
 
-// `listed` has the directory's entries, with none for those on a damaged page. Returns the projects
-// by number, and the numbers of those that are lost.
-fn sort_out(listed: [u32?], pages: [Page?]) -> (List<Project?>, List<ProjectId>) {
+// Whether readable pages of the directory or the space map contradict this page, as an edit would
+// find. It's only right about a later part of a divided project if that part has been followed to.
+fn is_contradicted(remains: Remains, number: PageNumber, contents: Page) -> Bool {
+  space = remains.space()
+  page_list.remains_deny(remains.space_map, space, number, contents.room(space))
+    or contents.first_parts()
+      .any(id => page_list.remains_deny(remains.directory, space, id, number))
+    or contents.is_wrongly_shared()
+}
+
+// `listed` has the directory's entries, with none for those on a damaged page.
+fn sort_out(listed: [u32?], pages: [Page?], contradicted: Set<PageNumber>) -> Rescue {
   // A project that the directory or a page has keeps its number, and is rescued or said to be lost.
   claim every id: ProjectId {
     is_known = listed.get(id - 1) is some(some(1..)) or has_part(pages, id)
     if is_known {
-      id <= result.0.size and result.1.has(id) == (result.0[id - 1] is none)
+      id <= result.projects.size
+        and result.losses.projects.has(id) == (result.projects[id - 1] is none)
     } else {
-      not result.1.has(id)
+      not result.losses.projects.has(id)
     }
   }
 
@@ -81,7 +98,7 @@ fn sort_out(listed: [u32?], pages: [Page?]) -> (List<Project?>, List<ProjectId>)
   var first_pages = copy listed
   first_pages.grow_to(homes.keys().max() else 0, some(0))
 
-  var projects = List<Project?>(), lost = List<ProjectId>()
+  var projects = List<Project?>(), lost = List<ProjectId>(), out_of_date = List<ProjectId>()
   for at, entry in first_pages {
     invariant projects.size == at and every other: ProjectId {
       lost.has(other)
@@ -91,28 +108,40 @@ fn sort_out(listed: [u32?], pages: [Page?]) -> (List<Project?>, List<ProjectId>)
     }
 
     id = ProjectId(at + 1)
-    found: Project? = if entry is some(first) {
-      if PageNumber.of(first) is some(number) { follow(pages, id, number)?.0 } else { none }
+    found: (Project, List<PageNumber>)? = if entry is some(first) {
+      if PageNumber.of(first) is some(number) { follow(pages, id, number) } else { none }
     } else if homes.get(id) is some(numbers) {
       piece_together(pages, id, numbers)
     } else {
       none
     }
 
-    if found is none and (entry is some(1..) or homes.has(id)) { lost.push(id) }
-    projects.push(found)
+    if take found is some((rescued, sources)) {
+      if sources.any(number => contradicted.has(number)) { out_of_date.push(id) }
+      projects.push(rescued)
+    } else {
+      if entry is some(1..) or homes.has(id) { lost.push(id) }
+      projects.push(none)
+    }
   }
 
-  (projects, lost)
+  Rescue { projects, losses: Losses { projects: lost, out_of_date } }
 }
 
 pub fn rescue(remains: Remains) -> Rescue {
   pages = remains.rows.map(body => page.decode(try body))
-  (projects, lost) =
-    sort_out(page_list.remaining_entries(remains.directory, remains.space()), pages)
-  may_have_others = remains.directory.any(body => body is none) and pages.any(slot => slot is none)
-  Rescue {
-    projects,
-    losses: Losses { projects: lost, may_have_others, may_have_edits: remains.is_log_damaged },
+  var contradicted = Set<PageNumber>()
+  for at, slot in pages {
+    number = PageNumber(at + 1)
+    if slot is some(contents) and is_contradicted(remains, number, contents) {
+      _ = contradicted.add(number)
+    }
   }
+
+  listed = page_list.remaining_entries(remains.directory, remains.space())
+  var rescued = sort_out(listed, pages, contradicted)
+  rescued.losses.may_have_others =
+    remains.directory.any(body => body is none) and pages.any(slot => slot is none)
+  rescued.losses.may_have_edits = remains.is_log_damaged
+  rescued
 }

@@ -90,10 +90,11 @@ test "a project that's on two pages is only rescued if the directory says which 
   put_back(earlier, [1])
 
   // Page 1 has both old projects, and page 2 has the new project 2.
-  expect rescued() == Rescue { projects: [kitchen([1]), kitchen([16])], losses: Losses {} }
+  expect rescued()
+    == Rescue { projects: [kitchen([1]), kitchen([16])], losses: Losses { out_of_date: [1] } }
   spoil("directory", 1)
   expect rescued().projects[..2] == [kitchen([1]), none]
-  expect rescued().losses == Losses { projects: [2] }
+  expect rescued().losses == Losses { projects: [2], out_of_date: [1] }
 }
 
 test "a project that has a part left over isn't rescued without the directory" {
@@ -121,8 +122,10 @@ test "a project that an old directory lacks is lost, and its number isn't used a
   earlier = io.read("s/directory")
   change([(2, none), (3, kitchen([2]))])
   io.save("s/directory", earlier)
-  expect rescued()
-    == Rescue { projects: [kitchen([1]), none, none], losses: Losses { projects: [3] } }
+  expect rescued() == Rescue {
+    projects: [kitchen([1]), none, none],
+    losses: Losses { projects: [3], out_of_date: [1] },
+  }
 }
 
 test "a page of the directory that's too short doesn't renumber the projects after it" {
@@ -136,7 +139,14 @@ test "a page of the directory that's too short doesn't renumber the projects aft
 }
 
 test "a page that can't be decoded is damaged" {
-  remains = Remains { page_size: 512, directory: [none], rows: [[1, 2, 3]], is_log_damaged: true }
+  remains = Remains {
+    page_size: 512,
+    directory: [none],
+    rows: [[1, 2, 3]],
+    space_map: [none],
+    is_log_damaged: true,
+  }
+
   expect rescue(remains).losses == Losses { may_have_others: true, may_have_edits: true }
 }
 
