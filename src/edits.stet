@@ -209,6 +209,11 @@ fn Session.first_in(self, scope: Scope) -> ProjectId {
 // A project in which some prices changed.
 pub data Repriced { project: ProjectId, designs: List<RepricedDesign> }
 
+// No page is contradicted, so a repricing has nothing to pass over.
+spec fn Session.is_healthy(self) -> Bool {
+  store.is_sound(@store.now()) and store.has_right_rooms(@store.now())
+}
+
 // This is the project as the session's edits have left it.
 spec fn Session.has(self, id: ProjectId, current: Project?) -> Bool {
   if @drafts.get(id) is some(draft) {
@@ -258,7 +263,7 @@ fn Session.reprice(edit self, code: Name, price: Price, first: ProjectId) -> Lis
   }
 
   // Every project from `first` on is repriced, as the earlier edits left it.
-  claim if succeeds and @store.pages.is_steady and store.is_sound(before.store.now()) {
+  claim if succeeds and before.is_healthy() and @store.pages.is_steady {
     every id: ProjectId {
       every was: Project? {
         if first <= id <= @last_project and before.has(id, was) {
@@ -290,7 +295,7 @@ fn Session.reprice_project(
   }
 
   claim if succeeds and result.is_empty() { @drafts.get(id) == before.drafts.get(id) }
-  claim if succeeds and @store.pages.is_steady and store.is_sound(before.store.now()) {
+  claim if succeeds and before.is_healthy() and @store.pages.is_steady {
     every was: Project? {
       if before.has(id, was) { @has_repriced(id, was, code, price, result) }
     }

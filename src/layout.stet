@@ -15,6 +15,11 @@ spec fn is_on_page(pages: Snapshot, number: PageNumber, contents: Page) -> Bool 
   }
 }
 
+// The page's bytes decode to these contents.
+spec fn is_read_as(pages: Snapshot, number: PageNumber, contents: Page) -> Bool {
+  pages.body(rows_page(number)) is some(body) and page.segments_in(body) == contents.segments
+}
+
 // Another project could take this many bytes of the page.
 spec fn has_room(contents: Page, needed: Int, space: Int) -> Bool {
   contents.segments.all(segment => segment.is_whole())
@@ -89,6 +94,30 @@ spec fn shares_only_whole(pages: Snapshot) -> Bool {
 pub spec fn is_sound(pages: Snapshot) -> Bool {
   opaque
   shares_only_whole(pages) and every id: ProjectId { lives_on(pages, id, chain_of(pages, id)) }
+}
+
+// The space map has the room that this page really has.
+spec fn has_right_room(pages: Snapshot, number: PageNumber) -> Bool {
+  body = pages.body(Address { file: :rows, number }) else return true
+  segments = page.segments_in(body) else return true
+  used = segments.sum(segment => segment.size())
+  page_list.entry(pages, :space, number) is some(room)
+    and room == if segments.all(segment => segment.is_whole()) { pages.space - used } else { 0 }
+}
+
+pub spec fn has_right_rooms(pages: Snapshot) -> Bool {
+  opaque
+  every number: PageNumber { has_right_room(pages, number) }
+}
+
+// The space map is right about this page, and the directory leads to each project that starts on
+// it.
+spec fn is_confirmed(pages: Snapshot, number: PageNumber) -> Bool {
+  has_right_room(pages, number) and every id: ProjectId {
+    if segment_on(pages, number, id) is some(segment) and segment.part == 0 {
+      first_page(pages, id) == number
+    }
+  }
 }
 
 // A store starts out sound, and each save and removal claims to keep it so.

@@ -45,6 +45,9 @@ pub fn Page.is_wrongly_shared(self) -> Bool {
 
 // The projects that the directory should give this as the first page of.
 pub fn Page.first_parts(self) -> List<u32> {
+  claim every id: ProjectId { result.has(id) == (segment_of(@segments, id)?.part == 0) }
+  claim not result.has(0)
+
   @segments.filter_map(segment => if segment.part == 0 { some(u32(segment.project)) } else { none })
 }
 

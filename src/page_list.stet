@@ -56,10 +56,22 @@ pub fn get(edit pages: Pager, file: PageFile, index: u32) -> u32? {
 // Whether a readable page shows that one of these entries is missing, or isn't `value`.
 pub fn denies(edit pages: Pager, file: PageFile, indexes: [u32], value: Int) -> Bool {
   claim pages.has_only_read(old pages)
+  claim if pages.is_steady {
+    succeeds and result == any index in indexes { entry(pages.snapshot(), file, index) != value }
+  }
 
   // A page of rows can have thousands of projects, so each page of the list is only read once.
   var bodies = Map<Address, List<u8>?>()
-  for index in indexes {
+  for done, index in indexes {
+    invariant pages.has_only_read(old pages)
+    invariant if pages.is_steady {
+      every address, body in bodies { body is not none and body == pages.snapshot().body(address) }
+    }
+
+    invariant if pages.is_steady {
+      every earlier in indexes[..done] { entry(pages.snapshot(), file, earlier) == value }
+    }
+
     (address, offset) = locate(pages, file, index)
     if address.number > pages.page_count(file) { return true }
     if not bodies.has(address) {

@@ -100,7 +100,7 @@ fn decode_page(number: PageNumber, body: [u8]) -> Page {
 
 pub fn Store.read_page(edit self, number: PageNumber) -> Page {
   claim @has_only_read(old self)
-  claim if succeeds and @pages.is_steady { number <= @now().page_count(:rows) }
+  claim if succeeds and @pages.is_steady { is_read_as(@now(), number, result) }
   claim if @pages.is_steady {
     every id: ProjectId {
       segment_on(@now(), number, id)
@@ -119,7 +119,12 @@ const wrong_room = "doesn't have the room that the space map says"
 // A later part of a divided project isn't looked up. It's only reached by way of the part before
 // it, or else because the space map has the wrong room for it.
 fn Store.contradiction(edit self, number: PageNumber, contents: Page) -> Text? {
+  spec before = (old self).now()
   claim @has_only_read(old self)
+  claim if @pages.is_steady and is_read_as(before, number, contents) {
+    succeeds
+      and (result is none) == (is_confirmed(before, number) and not contents.is_wrongly_shared())
+  }
 
   if page_list.denies(edit @pages, :space, [number], contents.room(@pages.space())) {
     wrong_room
@@ -134,10 +139,31 @@ fn Store.contradiction(edit self, number: PageNumber, contents: Page) -> Text? {
 
 // Fails if this page is contradicted.
 fn Store.check_page(edit self, number: PageNumber) {
+  spec before = (old self).now()
   claim @has_only_read(old self)
+
+  // Whatever the files hold, a page is only trusted once the others have confirmed it.
+  claim if succeeds and @pages.is_steady {
+    (old @trusted).has(number) or is_confirmed(before, number)
+  }
+
+  claim every other: PageNumber {
+    @trusted.has(other) == ((old @trusted).has(other) or (succeeds and other == number))
+  }
+
+  // A healthy store's pages all pass.
+  claim if @pages.is_steady and is_sound(before) and has_right_rooms(before) {
+    every id: ProjectId {
+      if segment_on(before, number, id) is not none { succeeds }
+    }
+  }
 
   if @trusted.has(number) { return }
   contents = @read_page(number)
+  proof if @pages.is_steady and is_sound(before) and has_right_rooms(before) {
+    is_healthy_page(before, number, contents)
+  }
+
   if @contradiction(number, contents) is some(problem) {
     for segment in contents.segments { @doubted[segment.project] = number }
     fail pager.damaged_page(rows_page(number), problem)
@@ -180,6 +206,13 @@ fn Store.write_page(edit self, number: PageNumber, contents: Page) {
     address.file != :rows
       or address.number > before.page_count(:rows)
       or Pager.read(_, address) returned _
+  }
+
+  // Nor is one that hasn't been checked against the directory and the space map.
+  claim before Pager.write(_, address, _) {
+    address.file != :rows
+      or address.number > before.page_count(:rows)
+      or Store.check_page(_, address.number) returned _
   }
 
   if number <= @pages.page_count(:rows) { @check_page(number) } else { _ = @trusted.add(number) }
@@ -337,7 +370,16 @@ pub fn Store.fetch(edit self, id: ProjectId) -> Project? {
 
 // Works as `fetch` does, but fails if the project is on a page that's contradicted.
 pub fn Store.fetch_to_edit(edit self, id: ProjectId) -> Project? {
+  spec before = (old self).now()
   claim @has_only_read(old self)
+  claim if succeeds and result is some(found) { found.is_well_numbered() }
+  claim if @pages.is_steady and is_sound(before) and has_right_rooms(before) {
+    every expected: Project? {
+      if holds(before, id, expected) { succeeds and result == expected }
+    }
+  }
+
+  proof if is_sound(before) { has_a_home(before, id) }
 
   segments = @segments(id)
   for placed in segments { @check_page(placed.page) }
@@ -345,10 +387,24 @@ pub fn Store.fetch_to_edit(edit self, id: ProjectId) -> Project? {
 }
 
 fn put_together(id: ProjectId, segments: [Placed]) -> Project? {
+  spec pieces = segments.map(placed => placed.segment.rows)
+  claim if succeeds and result is some(found) { found.is_well_numbered() }
+  claim if segments.is_empty() { succeeds and result is none }
+  claim every expected: Project {
+    if expected.is_well_numbered() and joined_end_to_end(pieces) == rows.encoding(expected) {
+      succeeds and result == expected
+    }
+  }
+
   if segments.is_empty() { return none }
 
   var stored = List<u8>()
-  for placed in segments { stored.extend(placed.segment.rows) }
+  for part, placed in segments {
+    invariant stored == joined_end_to_end(pieces[..part])
+
+    stored.extend(placed.segment.rows)
+  }
+
   decode_project(id, stored)
 }
 

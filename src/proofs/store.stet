@@ -25,6 +25,16 @@ proof fn has_a_home(pages: Snapshot, id: ProjectId) {
   claim lives_on(pages, id, chain_of(pages, id)) and shares_only_whole(pages)
 }
 
+// In a healthy store, the other pages confirm every page, and only whole projects share one.
+proof fn is_healthy_page(pages: Snapshot, number: PageNumber, contents: Page) {
+  require is_sound(pages), has_right_rooms(pages), is_on_page(pages, number, contents)
+  claim is_confirmed(pages, number) and not contents.is_wrongly_shared()
+
+  prove every id: ProjectId { lives_on(pages, id, chain_of(pages, id)) }
+  prove every segment in contents.segments { segment_on(pages, number, segment.project) == segment }
+  prove shares_only_whole(pages)
+}
+
 spec fn is_untouched(after: Snapshot, before: Snapshot, id: ProjectId) -> Bool {
   first_page(after, id) == first_page(before, id) and every number: PageNumber {
     segment_on(after, number, id) == segment_on(before, number, id)
