@@ -59,6 +59,7 @@ pub fn FirstFit.find(self, needed: Int) -> Int? {
   if @nodes[1] < needed { return none }
   var node = 1
   while node < @leaves() {
+    // Some leaf below this node has enough room.
     invariant 1 <= node < @nodes.size and @nodes[node] >= needed
 
     node = if @nodes[2 * node] >= needed { 2 * node } else { 2 * node + 1 }

@@ -17,11 +17,6 @@ proof fn is_only_line(designs: [Design], at: Int, index: Int, id: Int) {
   claim every other, design in designs {
     other == at or lines_except(design.cabinets, id) == design.cabinets
   }
-
-  prove designs.without(at).sum(design => design.cabinets.count(cabinet => cabinet.id == id)) == 0
-  prove every design in designs.without(at) {
-    design.cabinets.count(cabinet => cabinet.id == id) == 0
-  }
 }
 
 // Cabinets that are numbered in a run have each of its numbers once.

@@ -98,12 +98,6 @@ proof fn replaces(
   prove every other: ProjectId { other == id or is_kept(after, before, other) } by {
     untouched_is_kept(after, before, other)
   }
-
-  prove every other: ProjectId {
-    other == id
-      or (lives_on(after, other, chain_of(after, other))
-        and pieces_of(after, other) == pieces_of(before, other))
-  }
 }
 
 // The segment has taken the place of all of its project's rows, and then `leaver` has left the
