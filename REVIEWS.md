@@ -1,5 +1,8 @@
 # Reviews
 
+Bugs 1 to 4 below have since been fixed. So have restoring during an edit, and `--salvage` hiding an
+old page. The owner has decided that repricing past damage goes on exiting with 0.
+
 ## 2027-01-07, at 7a27156
 Tried on the built program:
 - About 400,000 generated edits and repricings, alone and in batches, against a separate model. Some

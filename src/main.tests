@@ -651,6 +651,14 @@ test "a copy gives out the numbers that its original would, and has an empty log
   })
 }
 
+test "a folder's name can end in /." with scenarios {
+  with_backup(() => {
+    expect run_command("s/. checkpoint") == printed("the log is empty\n")
+    write_file("t/letter", "mine")
+    expect quotes("copy t/.") == "copied: 3 projects, 3 designs, 4 cabinets, 3 pages\n"
+  })
+}
+
 test "a copy has its original's page size, unless it's given another" with scenarios {
   with_backup(() => {
     expect quotes("copy large --page-size 1024")
