@@ -25,9 +25,9 @@ pub fn find(folder: Path) -> Home {
 
   var home = Home { folder: opened, links: Map() }
   for name in companions + ["log"] {
-    if home.folder.stat(name)?.kind is not :link { continue }
-
-    // Any other link fails when it's used, which salvage can go on past.
+    // What's wrong with a file or its link is left until it's used, so that salvage can go on.
+    stat = home.folder.stat(name) catch _ { continue }
+    if stat?.kind is not :link { continue }
     home.links[name] = file_details.resolve_inside_text(folder, name, :follow) catch _ { continue }
   }
 

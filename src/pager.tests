@@ -454,3 +454,11 @@ test "a commit that isn't sealed is in the remains, and is made durable if that'
   Disk.restart(each(0..4))
   expect bodies() == ["last", "last"]
 }
+
+test "the remains are read though the disk won't say whether a file is a link" {
+  make_used_store(true)
+
+  // The first call opens the folder, and the next five ask that of its files.
+  Disk.failing_calls = [each(1..6)]
+  expect remaining() == (["new", "old"], false)
+}
