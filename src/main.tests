@@ -65,6 +65,70 @@ test "an edit says which project it moved, and a fetch which pages it took" with
   })
 }
 
+test "a project moves, divides and shrinks as its neighbor and its cabinets change" with scenarios {
+  scenarios.run(main, autostart: false, () => {
+    expect quotes("init --page-size 512") == "made a store with pages of 512 bytes\n"
+    script = """
+      project add "Mill Lane"
+      design add 1 Oak
+      cabinet add 1 1 B600 189.50 --quantity 2
+      cabinet add 1 1 W300 75 --note "left hinge"
+      cabinet add 1 1 T600 1249
+      design duplicate 1 1 Gloss
+      design rename 1 2 "White gloss"
+      cabinet set 1 5 --code W400 --price 80.05 --quantity 3 --note ""
+      cabinet move 1 3 2 --line 1
+      cabinet remove 1 6
+      project add Forge
+      project set 2 --customer "The Forge"
+
+      """
+    expect quotes("batch", script) == """
+      added project 1
+      added design 1
+      added cabinet 1
+      added cabinet 2
+      added cabinet 3
+      added design 2
+      renamed design 2
+      changed cabinet 5
+      moved cabinet 3
+      removed cabinet 6
+      added project 2
+      changed project 2
+
+      """
+
+    note = "x".repeat(300)
+    expect quotes("project set 2 --note {note}")
+      == "changed project 2\nproject 1 moved from page 1 to page 2\n"
+    expect quotes("cabinet set 1 3 --note {note}")
+      == "changed cabinet 3\nproject 1 moved from page 2 to pages 2-3\n"
+    expect quotes("fetch 1") == """
+      project 1: Mill Lane
+        design 1: Oak, total 454.00
+          1. cabinet 1: 2 x B600 at 189.50
+          2. cabinet 2: 1 x W300 at 75.00 (left hinge)
+        design 2: White gloss, total 1868.15
+          1. cabinet 3: 1 x T600 at 1249.00 ({note})
+          2. cabinet 4: 2 x B600 at 189.50
+          3. cabinet 5: 3 x W400 at 80.05
+      read 3 pages: directory 1, rows 2-3 (3 from the log)
+
+      """
+
+    expect quotes("design remove 1 last")
+      == "removed design 2\nproject 1 moved from pages 2-3 to page 2\n"
+    expect quotes("pages") == """
+      page 1: 341 of 506 bytes: project 2 (341)
+      page 2: 113 of 506 bytes: project 1 (113)
+      page 3: empty
+
+      """
+    expect quotes("check") == "ok: 2 projects, 1 design, 2 cabinets, 3 pages\n"
+  })
+}
+
 test "the projects and the pages are listed" with scenarios {
   with_store(() => {
     _ = quotes("project add Bo")
