@@ -4,32 +4,9 @@ import server/scenarios {
   CommandResult, check_all_or_nothing, check_concurrent, power_loss, read_file, read_file_bytes,
   remove_file, run_command, start_command, wait, write_file,
 }
-
-// Runs a command that has to succeed, and returns what it printed.
-fn quotes(command: Str, input: Str = "") -> Text {
-  result = run_command("s {command}", input: input)
-  expect result.exit_code == 0 and result.stderr == ""
-  result.stdout
-}
-
-fn stored_bytes(name: Str) -> List<u8> {
-  read_file_bytes("s/{name}") else panic("the store has that file")
-}
-
-fn refused(message: Str) -> CommandResult {
-  CommandResult { exit_code: 1, stderr: "quotes: {message}\n" }
-}
-
-// Runs a scene with a store of small pages, in which project 1 has one design of two cabinets.
-fn with_store(scene: fn()) {
-  scenarios.run(main, autostart: false, () => {
-    expect quotes("init --page-size 512") == "made a store with pages of 512 bytes\n"
-    expect quotes("project add Ada --note 'Mill Lane'") == "added project 1\n"
-    expect quotes("design add 1 Oak") == "added design 1\n"
-    expect quotes("cabinet add 1 1 B600 189.50 --quantity 2") == "added cabinet 1\n"
-    expect quotes("cabinet add 1 1 W300 75 --note 'left hinge' --line 1") == "added cabinet 2\n"
-    scene()
-  })
+import ./scenes/shop {
+  all_quotes, damaged, flip_bit, no_store, printed, quotes, refused, stored_bytes, stored_files,
+  with_backup, with_no_store, with_showroom, with_store,
 }
 
 test "a project is edited and fetched" with scenarios {
@@ -66,7 +43,7 @@ test "an edit says which project it moved, and a fetch which pages it took" with
 }
 
 test "a project moves, divides and shrinks as its neighbor and its cabinets change" with scenarios {
-  scenarios.run(main, autostart: false, () => {
+  with_no_store(() => {
     expect quotes("init --page-size 512") == "made a store with pages of 512 bytes\n"
     script = """
       project add "Mill Lane"
@@ -162,10 +139,7 @@ test "after a checkpoint, pages come from their files, and damage there is repor
     stored[30] ^= 1
     write_file("s/rows", stored)
     for command in ["fetch 1", "check", "design add 1 Ash"] {
-      expect run_command("s {command}") == CommandResult {
-        exit_code: 3,
-        stderr: "quotes: the store is damaged: page 1 of rows has a wrong checksum\n",
-      }
+      expect run_command("s {command}") == damaged("page 1 of rows has a wrong checksum")
     }
   })
 }
@@ -182,10 +156,7 @@ test "damage to the log's end is reported, and the old price isn't shown" with s
     spoiled = log[..kept] + List.filled(each(0, log.size - kept), u8(0))
     write_file("s/log", spoiled)
     for command in ["fetch 1", "check", "design add 1 Ash", "checkpoint"] {
-      expect run_command("s {command}") == CommandResult {
-        exit_code: 3,
-        stderr: "quotes: the store is damaged: the log can't be read from byte {empty_size}\n",
-      }
+      expect run_command("s {command}") == damaged("the log can't be read from byte {empty_size}")
     }
 
     expect stored_bytes("log") == spoiled
@@ -195,10 +166,7 @@ test "damage to the log's end is reported, and the old price isn't shown" with s
 test "a store that has lost its log is damaged, and isn't made again" with scenarios {
   with_store(() => {
     remove_file("s/log")
-    expect run_command("s fetch 1") == CommandResult {
-      exit_code: 3,
-      stderr: "quotes: the store is damaged: it has a receipt file, but no log\n",
-    }
+    expect run_command("s fetch 1") == damaged("it has a receipt file, but no log")
 
     expect run_command("s init")
       == refused("that folder has a file named receipt, which a new store would write over")
@@ -218,10 +186,7 @@ test "a log that's older than the pages is reported, and doesn't cut them off" w
     write_file("s/log", log)
     expect quotes("list") == listing
     for result in results {
-      expect result == CommandResult {
-        exit_code: 3,
-        stderr: "quotes: the store is damaged: rows has pages that the log doesn't know of\n",
-      }
+      expect result == damaged("rows has pages that the log doesn't know of")
     }
   })
 }
@@ -231,7 +196,7 @@ test "a log that's older than the pages is reported, and doesn't cut them off" w
 const old_store = embed "golden/"
 
 test "a store from the first release can be read and edited" with scenarios {
-  scenarios.run(main, autostart: false, () => {
+  with_no_store(() => {
     for (name, contents) in old_store { write_file("s/{name}", contents) }
     expect quotes("fetch 1") == """
       project 1: Zoë King (Mill Lane)
@@ -272,7 +237,7 @@ test "what isn't there is refused" with scenarios {
 }
 
 test "init doesn't take somebody's file named receipt for its own" with scenarios {
-  scenarios.run(main, autostart: false, () => {
+  with_no_store(() => {
     write_file("s/receipt", "Paid 4,500.00 by Ada King on 3 January")
     codes = ["init", "project add Bo"].map(command => run_command("s {command}").exit_code)
     expect stored_bytes("receipt") == "Paid 4,500.00 by Ada King on 3 January".bytes
@@ -373,25 +338,6 @@ test "a batch that's cut off within a line changes nothing" with scenarios {
   })
 }
 
-// Adds project 2, which shares page 1, and project 3, which has two designs on two pages. Some of
-// the pages are left in their files, and some in the log.
-fn with_showroom(scene: fn()) {
-  with_store(() => {
-    designs = "design add 3 Ash\n" + "cabinet add 3 last B600 1\n".repeat(10)
-    _ = quotes("batch", "project add Bo\nproject add Cy\n{designs}{designs}")
-    _ = quotes("checkpoint")
-    _ = quotes("design add 2 Elm")
-    scene()
-  })
-}
-
-// Flips a bit in one page of a file. Doing it again mends the page.
-fn flip_bit(name: Str, number: Int) {
-  var stored = stored_bytes(name)
-  stored[(number - 1) * 512 + 30] ^= 1
-  write_file("s/{name}", stored)
-}
-
 test "list goes on past damaged projects, and gives the first reason" with scenarios {
   with_showroom(() => {
     _ = quotes("project add Di --note {"x".repeat(400)}")
@@ -399,25 +345,21 @@ test "list goes on past damaged projects, and gives the first reason" with scena
     _ = quotes("checkpoint")
     for number in [1, 3] { flip_bit("rows", number) }
     expect run_command("s list") == CommandResult {
-      exit_code: 3,
+      ..damaged("page 1 of rows has a wrong checksum"),
       stdout: "project 1: can't be read\nproject 3: can't be read\n"
         + "project 4: Di, 0 designs, 0 cabinets, page 4\n",
-      stderr: "quotes: the store is damaged: page 1 of rows has a wrong checksum\n",
     }
 
     // Now it can't tell how many projects there are.
     flip_bit("directory", 1)
-    expect run_command("s list") == CommandResult {
-      exit_code: 3,
-      stderr: "quotes: the store is damaged: page 1 of directory has a wrong checksum\n",
-    }
+    expect run_command("s list") == damaged("page 1 of directory has a wrong checksum")
   })
 }
 
 // Page 1 of the directory has projects 1 to 126, and page 2 has the rest. Project 2 is removed, and
 // project 4 is divided.
 test "whichever pages are damaged, list has each project that can be fetched" (
-  damaged: [(Bool, u8); 3],
+  flips: [(Bool, u8); 3],
 ) with scenarios {
   set_time_limit(120s)
   with_showroom(() => {
@@ -426,7 +368,7 @@ test "whichever pages are damaged, list has each project that can be fetched" (
     _ = quotes("batch", "project remove 2\n{large}{removed}project add Ed\nproject add Flo\n")
     _ = quotes("checkpoint")
     healthy = quotes("list").lines()
-    for (is_directory, number) in damaged {
+    for (is_directory, number) in flips {
       if is_directory and number % 4 == 0 {
         flip_bit("directory", 1)
       } else {
@@ -483,10 +425,7 @@ test "a project is added though the page that has room is damaged" with scenario
     _ = quotes("checkpoint")
     expect stored_bytes("rows")[..512] == "x".repeat(512).bytes
     for command in ["fetch 1", "project set 1 --note x", "project remove 1", "check"] {
-      expect run_command("s {command}") == CommandResult {
-        exit_code: 3,
-        stderr: "quotes: the store is damaged: page 1 of rows has a wrong checksum\n",
-      }
+      expect run_command("s {command}") == damaged("page 1 of rows has a wrong checksum")
     }
   })
 }
@@ -516,10 +455,7 @@ test "a damaged directory or space map still stops a project being added" with s
     _ = quotes("checkpoint")
     name = each("directory", "space")
     flip_bit(name, 1)
-    expect run_command("s project add Bo") == CommandResult {
-      exit_code: 3,
-      stderr: "quotes: the store is damaged: page 1 of {name} has a wrong checksum\n",
-    }
+    expect run_command("s project add Bo") == damaged("page 1 of {name} has a wrong checksum")
   })
 }
 
@@ -530,16 +466,14 @@ test "a cabinet that an old page puts in two places is reported, and isn't shown
     _ = quotes("cabinet move 3 1 2")
     _ = quotes("checkpoint")
     write_file("s/rows", earlier[..1024] + stored_bytes("rows")[1024..])
-    reason = "quotes: the store is damaged: project 3 has a design or a cabinet in two places\n"
-    expect run_command("s {each("fetch 3", "design add 3 Yew")}")
-      == CommandResult { exit_code: 3, stderr: reason }
+    stopped = damaged("project 3 has a design or a cabinet in two places")
+    expect run_command("s {each("fetch 3", "design add 3 Yew")}") == stopped
 
     // Page 1 is an old copy too, from before Bo's design. Nothing contradicts that one.
     expect run_command("s list") == CommandResult {
-      exit_code: 3,
+      ..stopped,
       stdout: "project 1: Ada, 1 design, 2 cabinets, page 1\n"
         + "project 2: Bo, 0 designs, 0 cabinets, page 1\nproject 3: can't be read\n",
-      stderr: reason,
     }
   })
 }
@@ -552,10 +486,7 @@ test "a space map that's an old copy is reported, and doesn't crash an edit" wit
     _ = quotes(large)
     _ = quotes("checkpoint")
     write_file("s/space", earlier)
-    expect run_command("s {large}") == CommandResult {
-      exit_code: 3,
-      stderr: "quotes: the store is damaged: page 1 of space is too short\n",
-    }
+    expect run_command("s {large}") == damaged("page 1 of space is too short")
   })
 }
 
@@ -593,19 +524,7 @@ test "whatever fails, a checkpoint changes nothing" with scenarios {
 }
 
 test "whatever fails, init makes a whole store or none" with scenarios {
-  scenarios.run(main, autostart: false, () => check_atomic("init"))
-}
-
-// The quotes themselves, without the lines about pages.
-fn all_quotes() -> List<Text> {
-  var lines = List<Text>()
-  for id in 1..=3 {
-    for line in quotes("fetch {id}").lines() {
-      if not line.starts_with("read ") { lines.push(line) }
-    }
-  }
-
-  lines
+  with_no_store(() => check_atomic("init"))
 }
 
 test "whatever fails, a cabinet is in one place, and stays there through a power cut"
@@ -672,38 +591,6 @@ test "a read waits behind a waiting edit, but not once that's killed" with scena
   })
 }
 
-// Makes the store that the ticket's cases begin with, and copies it to `backup`.
-fn with_backup(scene: fn()) {
-  scenarios.run(main, autostart: false, () => {
-    _ = quotes("init --page-size 512")
-    _ = quotes(
-      "batch",
-      """
-        project add "Mill Lane"
-        design add 1 Oak
-        cabinet add 1 1 B600 189.50 --quantity 2
-        cabinet add 1 1 W300 75 --line 1
-        design duplicate 1 1 Ash
-        design remove 1 2
-        project add "Hill House"
-        design add 2 Gloss
-        cabinet add 2 1 T600 1249.00 --note {"x".repeat(400)}
-        design duplicate 2 1 Matt
-        project add "The Forge"
-        project add Gone
-        project remove 4
-
-        """,
-    )
-    expect quotes("copy backup") == "copied: 3 projects, 3 designs, 4 cabinets, 3 pages\n"
-    scene()
-  })
-}
-
-fn printed(output: Str) -> CommandResult { CommandResult { stdout: output } }
-
-const no_store = "there's no store in that folder (init makes one)"
-
 test "a copy gives out the numbers that its original would, and has an empty log" with scenarios {
   with_backup(() => {
     expect run_command("backup fetch last") == refused("there's no project 4")
@@ -731,10 +618,6 @@ test "a copy has its original's page size, unless it's given another" with scena
     expect read_file_bytes("again/rows")?.size == 2 * 1024
     expect run_command("s copy odd --page-size 1000").exit_code == 2
   })
-}
-
-fn stored_files() -> List<List<u8>?> {
-  ["rows", "directory", "space", "log", "receipt"].map(name => read_file_bytes("s/{name}"))
 }
 
 test "copy refuses the folders that init does, and changes nothing" with scenarios {
@@ -834,10 +717,8 @@ test "edits wait while a copy reads, but not while it writes, and reads never do
 test "a store is rescued from a damaged directory, and then from damaged rows" with scenarios {
   with_backup(() => {
     write_file("backup/directory", "x".repeat(512))
-    expect run_command("backup copy rescued --page-size 1024") == CommandResult {
-      exit_code: 3,
-      stderr: "quotes: the store is damaged: page 1 of directory has a wrong checksum\n",
-    }
+    expect run_command("backup copy rescued --page-size 1024")
+      == damaged("page 1 of directory has a wrong checksum")
 
     expect run_command("backup copy rescued --page-size 1024 --salvage")
       == printed("copied: 3 projects, 3 designs, 4 cabinets, 2 pages\n")
@@ -904,8 +785,7 @@ test "salvage stops without a log that it can use" with scenarios {
 
     for (log, reason) in cases {
       if log is some(stored) { write_file("s/log", stored) } else { remove_file("s/log") }
-      expect run_command("s copy t --salvage")
-        == CommandResult { exit_code: 3, stderr: "quotes: the store is damaged: {reason}\n" }
+      expect run_command("s copy t --salvage") == damaged(reason)
     }
 
     expect run_command("t check") == refused(no_store)
@@ -947,7 +827,7 @@ test "whatever fails, salvage leaves no copy that lacks anything without saying 
 
 // Makes a store in which projects 1 and 3 have B600s at several prices, and project 2 is removed.
 fn with_price_list(scene: fn()) {
-  scenarios.run(main, autostart: false, () => {
+  with_no_store(() => {
     _ = quotes("init")
     _ = quotes(
       "batch",
@@ -1034,7 +914,7 @@ test "a code is repriced across the quotes, by itself and in a batch" with scena
 const nothing_repriced = "repriced 0 cabinets in 0 projects\n"
 
 test "--from takes any number that has been given out, and no other" with scenarios {
-  scenarios.run(main, autostart: false, () => {
+  with_no_store(() => {
     _ = quotes("init")
     expect quotes("cabinet reprice B600 1") == nothing_repriced
     expect run_command("s cabinet reprice B600 1 --from last") == refused("there's no project 0")
@@ -1091,7 +971,7 @@ test "a damaged page of rows doesn't stop the projects on other pages being repr
 
     // A damaged project still stops a batch that names it.
     expect run_command("s batch", input: "cabinet reprice B600 3\ndesign add 1 Ash\n")
-      == CommandResult { exit_code: 3, stderr: "quotes: the store is damaged: {why}\n" }
+      == damaged(why)
 
     // Once the page is mended, the same command finishes the job.
     _ = quotes("checkpoint")
@@ -1136,10 +1016,8 @@ test "a damaged page of the directory stops a repricing that needs it" with scen
     _ = quotes("batch", script)
     _ = quotes("checkpoint")
     flip_bit("directory", 1)
-    expect run_command("s cabinet reprice B600 2 --from 126") == CommandResult {
-      exit_code: 3,
-      stderr: "quotes: the store is damaged: page 1 of directory has a wrong checksum\n",
-    }
+    expect run_command("s cabinet reprice B600 2 --from 126")
+      == damaged("page 1 of directory has a wrong checksum")
 
     expect quotes("cabinet reprice B600 2 --from 127")
       == "project 127, design 1: total was 1.00, now 2.00\nrepriced 1 cabinet in 1 project\n"
@@ -1185,10 +1063,6 @@ test "a repricing and another command at once act as if one ran after the other"
 fn restore() {
   io.rename("s", "aside")
   expect run_command("backup copy s").exit_code == 0
-}
-
-fn files_in(folder: Str) -> List<(Text, List<u8>?)> {
-  io.list_names("./{folder}").map(name => (name, read_file_bytes("{folder}/{name}")))
 }
 
 // The ways to clear the store's name for a restore.
@@ -1260,7 +1134,7 @@ test "an edit that's waiting for its turn or its input goes with its store too" 
     typed = start_command("s batch", piped_input: "project add Later\n")
     wait(100ms)
     restore()
-    restored = files_in("s")
+    restored = stored_files()
 
     _ = take turn
     expect single.wait_for_exit(1m) == 0
@@ -1268,7 +1142,7 @@ test "an edit that's waiting for its turn or its input goes with its store too" 
     expect typed.wait_for_exit(1m) == 0
     expect run_command("aside fetch 5").stdout.starts_with("project 5: Late\n")
     expect run_command("aside fetch 6").stdout.starts_with("project 6: Later\n")
-    expect restored == files_in("s")
+    expect restored == stored_files()
   })
 }
 
@@ -1279,14 +1153,10 @@ fn keep_after(script: Str, name: Str) -> List<u8> {
   stored_bytes(name)
 }
 
-fn damaged(what: Str) -> CommandResult {
-  CommandResult { exit_code: 3, stderr: "quotes: the store is damaged: {what}\n" }
-}
-
 const wrong_room = "of rows doesn't have the room that the space map says"
 
 test "an edit on an old copy of a page doesn't destroy a project that has left it" with scenarios {
-  scenarios.run(main, autostart: false, () => {
+  with_no_store(() => {
     _ = quotes("init --page-size 512")
     crowd = "project add Ann --note {"0".repeat(150)}\nproject add Bob --note {"0".repeat(100)}\n"
     old_rows = keep_after("{crowd}design add 2 Oak\n", "rows")
@@ -1310,7 +1180,7 @@ test "an edit on an old copy of a page doesn't destroy a project that has left i
 
 // Makes a store whose page 1 is an old copy, from before Ann's cabinet.
 fn with_lost_cabinet(scene: fn()) {
-  scenarios.run(main, autostart: false, () => {
+  with_no_store(() => {
     _ = quotes("init")
     old_rows = keep_after("project add Ann\ndesign add 1 Oak\n", "rows")
     _ = keep_after("cabinet add 1 1 B600 100\n", "rows")
@@ -1336,7 +1206,7 @@ test "a repricing warns of a project on an old page, which may have lost that co
 }
 
 test "a new customer doesn't take the number of one that an old directory lacks" with scenarios {
-  scenarios.run(main, autostart: false, () => {
+  with_no_store(() => {
     _ = quotes("init")
     old_directory = keep_after("project add Ann\n", "directory")
     directory = keep_after("project add Bob\n", "directory")
@@ -1361,7 +1231,7 @@ test "salvage names a project that it copies from an old page" with scenarios {
 }
 
 test "an old space map, and then an old directory, put a page's projects in doubt" with scenarios {
-  scenarios.run(main, autostart: false, () => {
+  with_no_store(() => {
     // Ann and Bob are on page 1, and the others on page 2.
     _ = quotes("init --page-size 1024")
     var script = ""
