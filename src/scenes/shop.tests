@@ -23,6 +23,12 @@ pub fn damaged(what: Str) -> CommandResult {
   CommandResult { exit_code: 3, stderr: "quotes: the store is damaged: {what}\n" }
 }
 
+pub const nothing_repriced = "repriced 0 cabinets in 0 projects\n"
+
+pub fn not_repriced(id: Int, why: Str) -> Text {
+  "quotes: project {id} wasn't repriced, because the store is damaged: {why}\n"
+}
+
 pub fn stored_bytes(name: Str) -> List<u8> {
   read_file_bytes("s/{name}") else panic("the store has that file")
 }
