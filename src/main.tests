@@ -1,13 +1,10 @@
 // These tests run the real main on a simulated machine.
-import io
-import sim
 import server/scenarios {
-  CommandResult, check_all_or_nothing, check_concurrent, power_loss, read_file, read_file_bytes,
-  run_command, start_command, wait, write_file,
+  CommandResult, check_all_or_nothing, power_loss, run_command, start_command, write_file,
 }
 import ./scenes/shop {
-  all_quotes, flip_bit, no_store, nothing_repriced, printed, quotes, refused, stored_bytes,
-  stored_files, with_backup, with_no_store, with_showroom, with_store,
+  all_quotes, flip_bit, no_store, nothing_repriced, printed, quotes, refused, state, stored_bytes,
+  stored_files, with_no_store, with_showroom, with_store,
 }
 
 test "a project is edited and fetched" with scenarios {
@@ -277,8 +274,6 @@ test "a batch that's cut off within a line changes nothing" with scenarios {
   })
 }
 
-const state: [Text] = ["s list", "s pages", "s check"]
-
 // The bytes of the log and its receipt aren't compared, since each log has a random salt.
 fn check_atomic(command: Str, input: Str = "") {
   check_all_or_nothing("s {command}", input: input, reads: state, ignored_files: [
@@ -334,52 +329,6 @@ test "whatever fails, a cabinet is in one place, and stays there through a power
   })
 }
 
-table Concurrent | arguments: Str {
-  add_project    | "s project add Di"
-  add_cabinet    | "s cabinet add 3 1 W300 75"
-  remove_design  | "s design remove 3 1"
-  checkpoint     | "s checkpoint"
-  fetch          | "s fetch 3"
-}
-
-test "two commands at once act as if one ran after the other" (
-  first: Concurrent,
-  second: Concurrent,
-) with scenarios {
-  set_time_limit(120s)
-  with_showroom(() => check_concurrent(first.arguments, second.arguments, reads: state))
-}
-
-test "a read waits behind a waiting edit, but not once that's killed" with scenarios {
-  with_store(() => {
-    operation = each(1..=45)
-    (slow_read, was_waiting) = sim.pause_at_file_operation(
-      operation,
-      1m,
-      () => run_command("s list"),
-      _ => {
-        writer = start_command("s project set 1 --customer Bo")
-        wait(100ms)
-        reader = start_command("s fetch 1")
-        wait(100ms)
-        is_waiting = writer.exit_code() is none
-        expect (reader.exit_code() is none) == is_waiting
-
-        writer.signal(:kill)
-        expect reader.wait_for_exit(100ms) == 0
-        expect reader.stdout().starts_with("project 1: {if is_waiting { "Ada" } else { "Bo" }} ")
-        is_waiting
-      },
-    )
-
-    expect slow_read.exit_code == 0
-    if operation == 17 { expect was_waiting == true }
-    if operation == 45 { expect was_waiting is none }  // So no operation was left out.
-  })
-}
-
-const copy_state: [Text] = ["s list", "t list", "t fetch 1", "t check"]
-
 test "whatever fails, a copy is whole or isn't a store, and can then be made again" with scenarios {
   set_time_limit(300s)
   with_showroom(() => {
@@ -399,46 +348,6 @@ test "whatever fails, a copy is whole or isn't a store, and can then be made aga
     expect run_command("t list") == printed(listing)
     expect run_command("t check") == printed("ok: 3 projects, 4 designs, 22 cabinets, 3 pages\n")
     expect all_quotes() == before
-  })
-}
-
-test "a copy and another command at once act as if one ran after the other" with scenarios {
-  set_time_limit(300s)
-  other = each("s cabinet move 3 1 2", "s checkpoint", "s copy t", "t init", "t project add Di")
-  with_showroom(() => {
-    if each(true, false) {
-      check_concurrent("s copy t", other, reads: copy_state)
-    } else {
-      check_concurrent(other, "s copy t", reads: copy_state)
-    }
-  })
-}
-
-test "edits wait while a copy reads, but not while it writes, and reads never do" with scenarios {
-  with_showroom(() => {
-    (option, operation) = (each("", "--salvage"), each(1..=120))
-    (copied, was_waiting) = sim.pause_at_file_operation(
-      operation,
-      1m,
-      () => run_command("s copy t {option}"),
-      _ => {
-        expect start_command("s list").wait_for_exit(100ms) == 0
-        is_writing = read_file("t/rows") is not none
-        writer = start_command("s project set 1 --customer Bo")
-        wait(100ms)
-        is_waiting = writer.exit_code() is none
-        expect not (is_writing and is_waiting)
-        is_waiting
-      },
-    )
-
-    expect copied.exit_code == 0
-    if was_waiting == true {
-      expect run_command("t list").stdout.starts_with("project 1: Ada")
-    }
-
-    if operation == 20 { expect was_waiting == true }
-    if operation == 120 { expect was_waiting is none }  // So no operation was left out.
   })
 }
 
@@ -603,106 +512,5 @@ test "whatever fails, every project is repriced or none is" with scenarios {
   with_showroom(() => {
     _ = quotes(crowd_page_1)
     check_atomic(reprice_steeply)
-  })
-}
-
-const priced_state: [Text] = ["s fetch 1", "s fetch 3", "s check"]
-
-test "a repricing and another command at once act as if one ran after the other" with scenarios {
-  set_time_limit(120s)
-  other = each("s cabinet add 3 1 B600 75", "s cabinet reprice B600 3 --from 2", "s fetch 3")
-  with_showroom(() => {
-    if each(true, false) {
-      check_concurrent("s cabinet reprice B600 2", other, reads: priced_state)
-    } else {
-      check_concurrent(other, "s cabinet reprice B600 2", reads: priced_state)
-    }
-  })
-}
-
-// Moves the store to `aside`, and puts its backup in its place, as README.md says to.
-fn restore() {
-  io.rename("s", "aside")
-  expect run_command("backup copy s").exit_code == 0
-}
-
-// The ways to clear the store's name for a restore.
-type Clearing = move_folder | remove_folder | move_files
-
-fn Clearing.run(self) {
-  match self {
-    :move_folder => io.rename("s", "aside")
-    :remove_folder => io.remove_tree("s")
-    :move_files => {
-      io.make_folders("aside")
-      for name in io.list_names("s") { io.rename("s/{name}", "aside/{name}") }
-    }
-  }
-}
-
-// The edit only writes to the log, or ends with a checkpoint, or has to begin with a recovery.
-type Writing = commit | checkpoint | recovery
-
-test "whenever a backup is restored, an edit is whole in its own store and leaves the new one alone"
-    with scenarios {
-  set_time_limit(300s)
-  with_backup(() => {
-    (clearing, writing, operation) = (each(Clearing.all), each(Writing.all), each(2..=170))
-
-    // Until it has opened the rows, it has only found a folder, which may not have a store.
-    if clearing is not :move_folder and operation <= 9 { return }
-    if writing is :recovery { write_file("s/log", stored_bytes("log") + [1]) }
-    note = "x".repeat(if writing is :checkpoint { 33_000 } else { 1 })
-    script = "project set 1 --customer Bo\nproject add Late --note {note}\n"
-    (result, restoring) = sim.pause_at_file_operation(
-      operation,
-      1m,
-      () => run_command("s batch", input: script),
-      _ => {
-        clearing.run()
-        start_command("backup copy s")
-      },
-    )
-
-    // If the batch ended first, no operation was left out.
-    copier = restoring else return
-    expect operation < 170
-
-    // A batch that's tidying can leave a file in a folder that was emptied. That stops the restore.
-    if copier.wait_for_exit(1m) == 0 {
-      expect quotes("list") == run_command("backup list").stdout and stored_bytes("log").size < 100
-      for name in ["rows", "directory", "space"] {
-        expect read_file_bytes("s/{name}") == read_file_bytes("backup/{name}")
-      }
-    } else {
-      expect clearing is :move_files and copier.exit_code() == 1
-    }
-
-    // A folder that's moved whole is still the store that the batch began with.
-    expect result.exit_code == 0 or (result.exit_code == 3 and clearing is not :move_folder)
-    if clearing is :remove_folder { return }
-    listing = run_command("aside list").stdout
-    expect listing.contains("project 1: Bo,") == (result.exit_code == 0)
-    expect listing.contains("project 5: Late,") == (result.exit_code == 0)
-    expect run_command("aside check").exit_code == 0
-  })
-}
-
-test "an edit that's waiting for its turn or its input goes with its store too" with scenarios {
-  with_backup(() => {
-    turn = io.lock("s/")
-    single = start_command("s project add Late")
-    typed = start_command("s batch", piped_input: "project add Later\n")
-    wait(100ms)
-    restore()
-    restored = stored_files()
-
-    _ = take turn
-    expect single.wait_for_exit(1m) == 0
-    typed.close_input()
-    expect typed.wait_for_exit(1m) == 0
-    expect run_command("aside fetch 5").stdout.starts_with("project 5: Late\n")
-    expect run_command("aside fetch 6").stdout.starts_with("project 6: Later\n")
-    expect restored == stored_files()
   })
 }

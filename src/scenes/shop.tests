@@ -23,6 +23,9 @@ pub fn damaged(what: Str) -> CommandResult {
   CommandResult { exit_code: 3, stderr: "quotes: the store is damaged: {what}\n" }
 }
 
+// The commands that show all that the store has.
+pub const state: [Text] = ["s list", "s pages", "s check"]
+
 pub const nothing_repriced = "repriced 0 cabinets in 0 projects\n"
 
 pub fn not_repriced(id: Int, why: Str) -> Text {
