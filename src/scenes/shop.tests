@@ -74,6 +74,10 @@ pub fn with_showroom(scene: fn()) {
   })
 }
 
+// Fills page 1 of the showroom. A larger price takes more bytes, so this one then overflows it.
+pub const crowd_page_1 = "project set 2 --note {"x".repeat(346)}"
+pub const reprice_steeply = "cabinet reprice B600 90000000000000000"
+
 // The showroom's quotes, without the lines about pages.
 pub fn all_quotes() -> List<Text> {
   var lines = List<Text>()
