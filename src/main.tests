@@ -1,9 +1,7 @@
-// These tests run the real main on a simulated machine.
-import server/scenarios { CommandResult, run_command, start_command, write_file }
-import ./scenes/shop {
-  crowd_page_1, nothing_repriced, quotes, refused, reprice_steeply, stored_bytes, stored_files,
-  with_no_store, with_showroom, with_store,
-}
+// The everyday commands, run by the real main on a simulated machine. The other tests of whole
+// commands are in scenes/, by subject.
+import server/scenarios { run_command, start_command, write_file }
+import ./scenes/shop { quotes, refused, stored_bytes, with_no_store, with_store }
 
 test "a project is edited and fetched" with scenarios {
   with_store(() => {
@@ -204,198 +202,5 @@ test "an edit whose output is lost says that it was done" with scenarios {
     process.close_output()
     expect process.wait_for_exit(1m) == 4
     expect quotes("fetch 2").starts_with("project 2: Bo\n")
-  })
-}
-
-test "a batch makes its edits in order" with scenarios {
-  with_store(() => {
-    script = "# A new customer\r\nproject add \"Bo O'Neil\"\r\n\n  design add last Ash\n"
-      + "cabinet add last last B#1 5\ncabinet remove 1 2\n"
-    expect quotes("batch", script)
-      == "added project 2\nadded design 1\nadded cabinet 1\nremoved cabinet 2\n"
-    expect quotes("fetch 2")
-      .contains("Bo O'Neil\n  design 1: Ash, total 5.00\n    1. cabinet 1: 1 x B#1")
-    expect quotes("batch") == ""
-  })
-}
-
-test "a batch doesn't say that it moved a project that it removed or added" with scenarios {
-  with_store(() => {
-    _ = quotes("project add Bo --note {"x".repeat(150)}")
-    expect quotes("batch", "project set 2 --note {"x".repeat(400)}\nproject remove 1\n")
-      == "changed project 2\nremoved project 1\n"
-    _ = quotes("project set 2 --note ''")
-    script = "project add Cy --note {"x".repeat(100)}\nproject set 2 --note {"x".repeat(400)}\n"
-    expect quotes("batch", script) == "added project 3\nchanged project 2\n"
-    expect quotes("list").ends_with("project 3: Cy, 0 designs, 0 cabinets, page 2\n")
-  })
-}
-
-test "a batch with a bad line makes none of its edits" with scenarios {
-  with_store(() => {
-    before = quotes("list")
-    expect run_command("s batch", input: "project add Bo\ndesign remove 1 7\n")
-      == refused("line 2: the project has no design 7")
-    expect run_command("s batch", input: "project add Bo\nproject add 'Cy\n")
-      == CommandResult { exit_code: 2, stderr: "quotes: line 2: a quote isn't closed\n" }
-    for line in ["fetch 1", "project add", "project add --help", "project add 'a\tb'"] {
-      result = run_command("s batch", input: "project add Bo\n{line}\n")
-      expect result.exit_code == 2 and result.stdout == ""
-      expect result.stderr.starts_with("quotes: line 2: ")
-    }
-
-    expect quotes("list") == before
-  })
-}
-
-test "a batch that's cut off within a line changes nothing" with scenarios {
-  with_store(() => {
-    before = quotes("fetch 1")
-    cases: List<(Text, Int)> = [
-      ("cabinet add 1 1 W300 75\ncabinet add 1 1 T600 12", 2),
-      ("project remove 1", 1),
-      ("design remove 1 1\nno such command\n# then the new des", 3),
-      ("design remove 1 1\n\n  ", 3),
-      ("design remove 1 1\r", 1),
-    ]
-
-    for (input, line) in cases {
-      for folder in ["s", "nowhere"] {
-        expect run_command("{folder} batch", input: input) == CommandResult {
-          exit_code: 2,
-          stderr: "quotes: line {line}: it may be cut off, since no line break ends it\n",
-        }
-      }
-    }
-
-    expect quotes("fetch 1") == before
-  })
-}
-
-// Makes a store in which projects 1 and 3 have B600s at several prices, and project 2 is removed.
-fn with_price_list(scene: fn()) {
-  with_no_store(() => {
-    _ = quotes("init")
-    _ = quotes(
-      "batch",
-      """
-        project add "Ada King"
-        design add 1 "Oak shaker"
-        cabinet add 1 1 B600 189.50 --quantity 2
-        cabinet add 1 1 W300 75 --note "left hinge"
-        cabinet add 1 1 B600 170 --note "ex display"
-        design add 1 "White gloss"
-        cabinet add 1 2 b600 150
-        cabinet add 1 2 B600-SHK 210
-        project add "Ben Cole"
-        project add "Cy Dunn"
-        design add 3 Walnut
-        cabinet add 3 1 B600 199
-        cabinet add 3 1 W300 75 --quantity 4
-        design add 3 Ash
-        cabinet add 3 2 B600 189.50
-        project remove 2
-
-        """,
-    )
-    scene()
-  })
-}
-
-test "a code is repriced across the quotes, by itself and in a batch" with scenarios {
-  with_price_list(() => {
-    expect quotes("cabinet reprice B600 199") == """
-      project 1, design 1: total was 624.00, now 672.00
-      project 3, design 2: total was 189.50, now 199.00
-      repriced 3 cabinets in 2 projects
-
-      """
-    expect quotes("cabinet reprice W300 80.25 --from 2")
-      == "project 3, design 1: total was 499.00, now 520.00\nrepriced 1 cabinet in 1 project\n"
-
-    refused_script = "cabinet reprice B600 1\ncabinet reprice W300 1 --from 4\n"
-    expect run_command("s batch", input: refused_script) == refused("line 2: there's no project 4")
-
-    script = """
-      project add "Di Eve"
-      design add last Oak
-      cabinet add last last B600 100 --quantity 3
-      cabinet reprice B600 205 --from 3
-      cabinet reprice T900 500
-      cabinet add last last B600 100
-      cabinet reprice B600 210 --from last
-
-      """
-    expect quotes("batch", script) == """
-      added project 4
-      added design 1
-      added cabinet 1
-      project 3, design 1: total was 520.00, now 526.00
-      project 3, design 2: total was 199.00, now 205.00
-      project 4, design 1: total was 300.00, now 615.00
-      repriced 3 cabinets in 2 projects
-      repriced 0 cabinets in 0 projects
-      added cabinet 2
-      project 4, design 1: total was 715.00, now 840.00
-      repriced 2 cabinets in 1 project
-
-      """
-
-    misread = run_command("s cabinet reprice B600 199.999")
-    expect misread.exit_code == 2 and misread.stdout == "" and misread.stderr.contains("PRICE")
-    expect quotes("fetch 1") == """
-      project 1: Ada King
-        design 1: Oak shaker, total 672.00
-          1. cabinet 1: 2 x B600 at 199.00
-          2. cabinet 2: 1 x W300 at 75.00 (left hinge)
-          3. cabinet 3: 1 x B600 at 199.00 (ex display)
-        design 2: White gloss, total 360.00
-          1. cabinet 4: 1 x b600 at 150.00
-          2. cabinet 5: 1 x B600-SHK at 210.00
-      read 2 pages: directory 1, rows 1 (2 from the log)
-
-      """
-  })
-}
-
-test "--from takes any number that has been given out, and no other" with scenarios {
-  with_no_store(() => {
-    _ = quotes("init")
-    expect quotes("cabinet reprice B600 1") == nothing_repriced
-    expect run_command("s cabinet reprice B600 1 --from last") == refused("there's no project 0")
-
-    _ = quotes("batch", "project add Ada\ndesign add 1 Oak\ncabinet add 1 1 B600 5\n")
-    _ = quotes("batch", "project add Bo\nproject remove 2\n")
-    expect quotes("cabinet reprice B600 1 --from {each("2", "last")}") == nothing_repriced
-    for id in [0, 3, 4_294_967_295, 4_294_967_296] {
-      expect run_command("s cabinet reprice B600 1 --from {id}")
-        == refused("there's no project {id}")
-    }
-  })
-}
-
-test "a repricing that changes no price writes nothing" with scenarios {
-  with_price_list(() => {
-    before = stored_files()
-    expect quotes("cabinet reprice {each("W300 75", "T900 1")}") == nothing_repriced
-    expect stored_files() == before
-  })
-}
-
-test "a repricing's largest totals are exact" with scenarios {
-  with_store(() => {
-    _ = quotes("cabinet set 1 1 --quantity 4294967295")
-    expect quotes("cabinet reprice B600 92233720368547758.07")
-      .contains("total was 813896302477.50, now 396140812479087967556222395.65\n")
-    expect quotes("cabinet reprice B600 0")
-      .contains("total was 396140812479087967556222395.65, now 75.00\n")
-  })
-}
-
-test "a repricing prints its moves after its count" with scenarios {
-  with_showroom(() => {
-    expect quotes(crowd_page_1) == "changed project 2\n"
-    expect quotes(reprice_steeply)
-      .ends_with("repriced 21 cabinets in 2 projects\nproject 1 moved from page 1 to page 4\n")
   })
 }
