@@ -291,20 +291,8 @@ pub fn Home.open(take self, access: Access) -> Pager {
     )
   }
 
-  var pager = Pager {
-    home: self,
-    _lock: lock,
-    files,
-    header,
-    log_size: end,
-    page_counts: header.page_counts,
-  }
-
-  for image in take images {
-    pager.count_page(image.address)
-    pager.logged[image.address] = image.body
-  }
-
+  Replayed { page_counts, logged } = replay(header, images)
+  var pager = Pager { home: self, _lock: lock, files, header, log_size: end, logged, page_counts }
   for file in PageFile.all {
     check_log_knows(file, pager.files[Int(file)].size(), pager.page_count(file), pager.page_size())
   }
@@ -322,18 +310,34 @@ pub fn Home.open(take self, access: Access) -> Pager {
 pub fn Pager.page_size(self) -> PageSize { @header.page_size }
 
 // The most bytes that a page's body can have.
-pub fn Pager.space(self) -> Space { @header.page_size - page_header_size }
+pub fn space_in(page_size: PageSize) -> Space { page_size - page_header_size }
+
+pub fn Pager.space(self) -> Space { space_in(@header.page_size) }
 
 pub fn Pager.page_count(self, file: PageFile) -> u32 { @page_counts[Int(file)] }
 
 pub fn Pager.is_in_log(self, address: Address) -> Bool { @logged.has(address) }
 
-fn Pager.count_page(edit self, address: Address) {
-  edit count = @page_counts[Int(address.file)]
+fn count_page(edit page_counts: [u32; 3], address: Address) {
+  edit count = page_counts[Int(address.file)]
   count = max(count, address.number)
 }
 
-fn Pager.offset(self, address: Address) -> Int { (Int(address.number) - 1) * @header.page_size }
+// What a log says of the store: how many pages each file has, and the latest body of each page
+// that's newer in the log than in its file.
+data Replayed { page_counts: [u32; 3], logged: Map<Address, List<u8>> }
+
+fn replay(header: redo.Header, take images: List<Image>) -> Replayed {
+  var replayed = Replayed { page_counts: header.page_counts, logged: Map() }
+  for image in take images {
+    count_page(edit replayed.page_counts, image.address)
+    replayed.logged[image.address] = image.body
+  }
+
+  replayed
+}
+
+fn offset_of(address: Address, page_size: PageSize) -> Int { (Int(address.number) - 1) * page_size }
 
 // This covers the address too, so that a good page in the wrong place is noticed.
 fn checksum(address: Address, rest_of_page: [u8]) -> u32 {
@@ -366,6 +370,13 @@ fn from_disk(address: Address, stored: [u8]) -> [u8]? {
 
 pub fn damaged_page(address: Address, problem: Str) -> Fault {
   :damaged("page {address.number} of {address.file.name} {problem}")
+}
+
+fn read_from_file(file: io.File, address: Address, page_size: PageSize) -> List<u8> {
+  stored = file.read_exact(offset_of(address, page_size), page_size)
+    else fail damaged_page(address, "is missing")
+  body = from_disk(address, stored) else fail damaged_page(address, "has a wrong checksum")
+  copy body
 }
 
 // Returns the page's latest body.
@@ -408,11 +419,9 @@ pub fn Pager.read(edit self, address: Address) -> List<u8> {
 
   // If this fails, `is_steady` is left false.
   was_steady = replace(edit @is_steady, proof_only(false))
-  stored = @files[Int(address.file)].read_exact(@offset(address), @header.page_size)
-    else fail damaged_page(address, "is missing")
-  body = from_disk(address, stored) else fail damaged_page(address, "has a wrong checksum")
+  body = read_from_file(@files[Int(address.file)], address, @header.page_size)
   @is_steady = proof_only(was_steady and @on_disk.get(address) == body)
-  copy body
+  body
 }
 
 // Works as `read` does, for a page that the caller can do without. Nothing is built on one that's
@@ -442,7 +451,7 @@ pub fn Pager.write(edit self, address: Address, take body: List<u8>) {
       == if other == address { some(old body) } else { (old self).snapshot().body(other) }
   }
 
-  @count_page(address)
+  count_page(edit @page_counts, address)
   @staged[address] = body
 }
 
@@ -580,7 +589,8 @@ pub fn Pager.checkpoint(edit self) {
     }
 
     body = @logged.get(address) else panic("that's one of its keys")
-    @files[Int(address.file)].write_at(@offset(address), to_disk(address, body, @header.page_size))
+    stored = to_disk(address, body, @header.page_size)
+    @files[Int(address.file)].write_at(offset_of(address, @header.page_size), stored)
   }
 
   for done, file in @files {

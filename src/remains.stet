@@ -14,9 +14,6 @@ pub data Remains {
   is_log_damaged: Bool,
 }
 
-// The most bytes that a page's body can have.
-pub fn Remains.space(self) -> Space { @page_size - page_header_size }
-
 // Returns the file's bytes up to the first sector that can't be read, and whether that's all.
 fn read_to_failure(file: io.File) -> (List<u8>, Bool) {
   size = file.size()
@@ -45,29 +42,18 @@ fn Home.open_remains(self, file: PageFile) -> (io.File, Size)? {
   if stat.kind is :file { (opened, stat.size) } else { none }
 }
 
-fn count_pages(log: redo.Contents, file: PageFile) -> u32 {
-  var count = log.header.page_counts[Int(file)]
-  for image in log.images {
-    if image.address.file == file { count = max(count, image.address.number) }
-  }
-
-  count
-}
-
-fn Home.read_pages(self, log: redo.Contents, file: PageFile) -> List<List<u8>?> {
-  (page_size, count) = (log.header.page_size, count_pages(log, file))
-  opened = @open_remains(file)
+fn Home.read_pages(self, file: PageFile, page_size: PageSize, log: Replayed) -> List<List<u8>?> {
+  (count, opened) = (log.page_counts[Int(file)], @open_remains(file))
   if opened is some((_, size)) { check_log_knows(file, size, count, page_size) }
 
-  var logged = Map<Address, [u8]>(), bodies = List<List<u8>?>()
-  for image in log.images { logged[image.address] = image.body }
+  var bodies = List<List<u8>?>()
   for number in 1..=count {
     address = Address { file, number }
     bodies.push(
-      if logged.get(address) is some(body) {
+      if log.logged.get(address) is some(body) {
         some(copy body)
       } else if opened is some((source, _)) {
-        read_if_intact(source, address, page_size)
+        some(read_from_file(source, address, page_size)) catch _ { none }
       } else {
         none
       }
@@ -75,12 +61,6 @@ fn Home.read_pages(self, log: redo.Contents, file: PageFile) -> List<List<u8>?> 
   }
 
   bodies
-}
-
-fn read_if_intact(source: io.File, address: Address, page_size: PageSize) -> List<u8>? {
-  at = (Int(address.number) - 1) * page_size
-  stored = try (source.read_exact(at, page_size) catch _ { none })
-  copy try from_disk(address, stored)
 }
 
 // Takes a turn as a read does. It only fails if the log can't say what the store's pages are.
@@ -93,23 +73,18 @@ pub fn read_remains(folder: Path) -> Remains {
 
   home = find(folder)
   lock = home.wait_for_turn(:reading)
-  log = home.read_log_remains()
-  rows = home.read_pages(log, :rows)
-  directory = home.read_pages(log, :directory)
-  space_map = home.read_pages(log, :space)
+  redo.Contents { header, images, ending, .. } = home.read_log_remains()
+  (page_size, replayed) = (header.page_size, replay(header, images))
+  rows = home.read_pages(:rows, page_size, replayed)
+  directory = home.read_pages(:directory, page_size, replayed)
+  space_map = home.read_pages(:space, page_size, replayed)
 
   // The last commit is made durable, as for any read. A store that can't be written is still worth
   // rescuing, so that's allowed to fail.
   _ = take lock
-  if log.ending is :unsealed {
+  if ending is :unsealed {
     { _recovered = home.open(:writing) } catch _ {}
   }
 
-  Remains {
-    page_size: log.header.page_size,
-    directory,
-    rows,
-    space_map,
-    is_log_damaged: log.ending is :damaged,
-  }
+  Remains { page_size, directory, rows, space_map, is_log_damaged: ending is :damaged }
 }

@@ -72,7 +72,7 @@ fn piece_together(
 // Whether readable pages of the directory or the space map contradict this page, as an edit would
 // find. It's only right about a later part of a divided project if that part has been followed to.
 fn is_contradicted(remains: Remains, number: PageNumber, contents: Page) -> Bool {
-  space = remains.space()
+  space = pager.space_in(remains.page_size)
   page_list.remains_deny(remains.space_map, space, number, contents.room(space))
     or contents.first_parts()
       .any(id => page_list.remains_deny(remains.directory, space, id, number))
@@ -138,7 +138,7 @@ pub fn rescue(remains: Remains) -> Rescue {
     }
   }
 
-  listed = page_list.remaining_entries(remains.directory, remains.space())
+  listed = page_list.remaining_entries(remains.directory, pager.space_in(remains.page_size))
   var rescued = sort_out(listed, pages, contradicted)
   rescued.losses.may_have_others =
     remains.directory.any(body => body is none) and pages.any(slot => slot is none)
