@@ -32,7 +32,7 @@ pub fn check(edit opened: Store) -> Totals {
   }
 
   rooms = opened.rooms()
-  if rooms.size != totals.pages or rooms.has(none) {
+  if rooms.size != totals.pages or rooms.has(:missing) {
     fail Fault.damaged("the space map has the wrong number of pages")
   }
 
@@ -44,7 +44,7 @@ pub fn check(edit opened: Store) -> Totals {
 
     if contents.is_wrongly_shared() { fail Fault.damaged("a divided project shares page {number}") }
 
-    if rooms[number - 1] != contents.room(opened.pages.space()) {
+    if rooms[number - 1].denies(contents.room(opened.pages.space())) {
       fail Fault.damaged("the space map is wrong about page {number}")
     }
   }

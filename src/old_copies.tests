@@ -51,13 +51,21 @@ pub fn make_store(edit rng: Rng) {
 // All of a store's pages.
 pub data Survey { rows: List<Page>, directory: List<u32?>, rooms: List<u32?> }
 
+// This doesn't use `page_list.entries`, which shares its code with salvage.
+fn look_up_each(file: PageFile) -> List<u32?> {
+  var pages = pager.open("s", :reading), found = List<u32?>()
+  for index in 1..=page_list.size(edit pages, file) {
+    found.push(page_list.get(edit pages, file, u32(index)))
+  }
+
+  found
+}
+
 pub fn survey() -> Survey {
   var opened = store.open("s", :reading), rows = List<Page>()
   for number in 1..=opened.pages.page_count(:rows) { rows.push(opened.read_page(number)) }
 
-  var pages = pager.open("s", :reading)
-  directory = page_list.entries(edit pages, :directory)
-  Survey { rows, directory, rooms: page_list.entries(edit pages, :space) }
+  Survey { rows, directory: look_up_each(:directory), rooms: look_up_each(:space) }
 }
 
 // The pages on which the directory leads to this project's rows.

@@ -6,14 +6,39 @@ import ./redo { Address, PageFile }
 
 const entry_size = 4
 
-fn per_page(pages: Pager) -> Int { pages.space() / entry_size }
+// What a list's pages show at one index.
+pub type Entry =
+  | known(u32)
+  | missing     // The list ends before it, or its page is too short for it, as an old copy can be.
+  | unreadable  // Its page is damaged, and so shows nothing.
+
+// Whether this shows that the list doesn't have that value here.
+pub fn Entry.denies(self, value: Int) -> Bool {
+  match self {
+    :known(found) => found != value
+    :missing => true
+    :unreadable => false
+  }
+}
+
+pub fn Entry.value(self) -> u32? {
+  if self is :known(found) { found } else { none }
+}
+
+// `body` is none for a damaged page.
+fn entry_at(body: List<u8>?, offset: Int) -> Entry {
+  readable = body else return :unreadable
+  :known(readable.le32(offset) else return :missing)
+}
+
+fn per_page(space: Space) -> Int { space / entry_size }
 
 // Returns the entry's page, and its offset there.
 fn locate(pages: Pager, file: PageFile, index: u32) -> (Address, Int) {
   require index >= 1
 
-  number = PageNumber((Int(index) - 1) / per_page(pages) + 1)
-  (Address { file, number }, (Int(index) - 1) % per_page(pages) * entry_size)
+  (fit, at) = (per_page(pages.space()), Int(index) - 1)
+  (Address { file, number: PageNumber(at / fit + 1) }, at % fit * entry_size)
 }
 
 // What the list has at this index.
@@ -40,7 +65,8 @@ pub fn size(edit pages: Pager, file: PageFile) -> Int {
   }
 
   number = PageNumber.of(pages.page_count(file)) else return 0
-  (Int(number) - 1) * per_page(pages) + pages.read(Address { file, number }).size / entry_size
+  on_last_page = pages.read(Address { file, number }).size / entry_size
+  (Int(number) - 1) * per_page(pages.space()) + on_last_page
 }
 
 // Reads at most one page. Returns none past the end of the list.
@@ -53,7 +79,7 @@ pub fn get(edit pages: Pager, file: PageFile, index: u32) -> u32? {
   pages.read(address).le32(offset)
 }
 
-// Whether a readable page shows that one of these entries is missing, or isn't `value`.
+// Whether any of these entries denies `value`. It reads only their pages, and goes on past damage.
 pub fn denies(edit pages: Pager, file: PageFile, indexes: [u32], value: Int) -> Bool {
   claim pages.has_only_read(old pages)
   claim if pages.is_steady {
@@ -78,7 +104,7 @@ pub fn denies(edit pages: Pager, file: PageFile, indexes: [u32], value: Int) -> 
       bodies[address] = some(pages.read(address)) catch Fault(_) { none }
     }
 
-    if bodies.get(address) is some(some(body)) and body.le32(offset) != value { return true }
+    if entry_at(bodies[address], offset).denies(value) { return true }
   }
 
   false
@@ -112,42 +138,25 @@ pub fn set(edit pages: Pager, file: PageFile, index: u32, value: u32) {
   pages.write(address, body)
 }
 
-// Returns none for each entry that an earlier page is too short for, as an old copy can be.
-pub fn entries(edit pages: Pager, file: PageFile) -> List<u32?> {
-  claim pages.has_only_read(old pages)
-
-  var found = List<u32?>()
-  for number in 1..=pages.page_count(file) {
-    found.grow_to((Int(number) - 1) * per_page(pages), none)
-    body = pages.read(Address { file, number })
-    for at in 0..body.size / entry_size { found.push(body.load_le32(at * entry_size)) }
-  }
-
-  found
-}
-
-// Returns the entries of the list that has these pages, where a damaged page is none. That gives a
-// none for each entry that it could hold. An entry that an earlier page is too short for is 0.
-pub fn remaining_entries(bodies: [List<u8>?], space: Space) -> List<u32?> {
-  fit = space / entry_size
-  var found = List<u32?>()
-  for done, slot in bodies {
-    found.grow_to(done * fit, some(0))
-    if slot is some(body) {
-      for at in 0..body.size / entry_size { found.push(body.load_le32(at * entry_size)) }
-    } else {
-      found.grow_by(fit, none)
+// Returns the list that has these pages, where a damaged page is none. Such a page is taken to be
+// full, even if it's the last.
+pub fn entries_in(bodies: [List<u8>?], space: Space) -> List<Entry> {
+  var found = List<Entry>()
+  for done, body in bodies {
+    found.grow_to(done * per_page(space), :missing)
+    for at in 0..(body?.size else space) / entry_size {
+      found.push(entry_at(body, at * entry_size))
     }
   }
 
   found
 }
 
-// Works as `denies` does, for one entry of the list that has these pages.
-pub fn remains_deny(bodies: [List<u8>?], space: Space, index: u32, value: Int) -> Bool {
-  require index >= 1
+// Reads the whole list, and fails if any of its pages is damaged.
+pub fn entries(edit pages: Pager, file: PageFile) -> List<Entry> {
+  claim pages.has_only_read(old pages)
 
-  (fit, at) = (space / entry_size, Int(index) - 1)
-  slot = bodies.get(at / fit) else return true
-  slot is some(body) and body.le32(at % fit * entry_size) != value
+  var bodies = List<List<u8>?>()
+  for number in 1..=pages.page_count(file) { bodies.push(pages.read(Address { file, number })) }
+  entries_in(bodies, pages.space())
 }

@@ -19,7 +19,8 @@ test "a list reads back, on either side of a page's end" {
   }
 
   expect size(edit reader, :directory) == count and size(edit reader, :space) == 0
-  expect entries(edit reader, :directory) == List.filled_by(count, at => some(u32(at * 7 + 7)))
+  expect entries(edit reader, :directory)
+    == List.filled_by(count, at => Entry.known(u32(at * 7 + 7)))
 }
 
 test "an entry that would leave a gap is reported as damage" {
@@ -44,5 +45,14 @@ test "however short its pages are, a whole list has each entry where a lookup fi
 
   all = entries(edit pages, :space)
   expect all.size == size(edit pages, :space)
-  for at, found in all { expect found == get(edit pages, :space, u32(at + 1)) }
+  for at, found in all { expect found.value() == get(edit pages, :space, u32(at + 1)) }
+  expect not all.has(:unreadable)
+}
+
+test "a damaged page has an unreadable entry for each that it could hold, which denies nothing" {
+  found = entries_in([[7, 0, 0, 0], none], 506)
+  expect found
+    == [Entry.known(7)] + List.filled(125, Entry.missing) + List.filled(126, Entry.unreadable)
+  expect not found[0].denies(7) and found[0].denies(8)
+  expect Entry.missing.denies(0) and not Entry.unreadable.denies(0)
 }

@@ -1,6 +1,7 @@
 // Finds the projects in what remains of a damaged store, and says what's lost.
-import ./page { Page, PageNumber, ProjectId }
-import ./page_list
+import ./damage
+import ./page { Page, PageNumber, ProjectId, Space }
+import ./page_list { Entry }
 import ./pager { Remains }
 import ./project { Project }
 import ./store
@@ -69,21 +70,32 @@ fn piece_together(
   if found.1.size == homes.size { found } else { none }
 }
 
-// Whether readable pages of the directory or the space map contradict this page, as an edit would
-// find. It's only right about a later part of a divided project if that part has been followed to.
-fn is_contradicted(remains: Remains, number: PageNumber, contents: Page) -> Bool {
-  space = pager.space_in(remains.page_size)
-  page_list.remains_deny(remains.space_map, space, number, contents.room(space))
-    or contents.first_parts()
-      .any(id => page_list.remains_deny(remains.directory, space, id, number))
-    or contents.is_wrongly_shared()
+// The pages that an edit would find to be contradicted.
+fn find_contradicted(
+  pages: [Page?],
+  space: Space,
+  directory: [Entry],
+  space_map: [Entry],
+) -> Set<PageNumber> {
+  var contradicted = Set<PageNumber>()
+  for at, slot in pages {
+    contents = slot else continue
+    number = PageNumber(at + 1)
+    problem = damage.contradiction(number, contents, space, (file, indexes, value) => {
+      list = if file is :directory { directory } else { space_map }
+      indexes.any(index => (list.get(Int(index) - 1) else :missing).denies(value))
+    })
+
+    if problem is not none { _ = contradicted.add(number) }
+  }
+
+  contradicted
 }
 
-// `listed` has the directory's entries, with none for those on a damaged page.
-fn sort_out(listed: [u32?], pages: [Page?], contradicted: Set<PageNumber>) -> Rescue {
+fn sort_out(directory: [Entry], pages: [Page?], contradicted: Set<PageNumber>) -> Rescue {
   // A project that the directory or a page has keeps its number, and is rescued or said to be lost.
   claim every id: ProjectId {
-    is_known = listed.get(id - 1) is some(some(1..)) or has_part(pages, id)
+    is_known = directory.get(id - 1) is some(:known(1..)) or has_part(pages, id)
     if is_known {
       id <= result.projects.size
         and result.losses.projects.has(id) == (result.projects[id - 1] is none)
@@ -95,8 +107,8 @@ fn sort_out(listed: [u32?], pages: [Page?], contradicted: Set<PageNumber>) -> Re
   homes = find_homes(pages)
 
   // A project that's past the directory's end counts as removed.
-  var first_pages = copy listed
-  first_pages.grow_to(homes.keys().max() else 0, some(0))
+  var first_pages = copy directory
+  first_pages.grow_to(homes.keys().max() else 0, :missing)
 
   var projects = List<Project?>(), lost = List<ProjectId>(), out_of_date = List<ProjectId>()
   for at, entry in first_pages {
@@ -104,13 +116,13 @@ fn sort_out(listed: [u32?], pages: [Page?], contradicted: Set<PageNumber>) -> Re
       lost.has(other)
         == (other <= at
           and projects[other - 1] is none
-          and (first_pages[other - 1] is some(1..) or homes.has(other)))
+          and (first_pages[other - 1] is :known(1..) or homes.has(other)))
     }
 
     id = ProjectId(at + 1)
-    found: (Project, List<PageNumber>)? = if entry is some(first) {
+    found: (Project, List<PageNumber>)? = if entry is :known(first) {
       if PageNumber.of(first) is some(number) { follow(pages, id, number) } else { none }
-    } else if homes.get(id) is some(numbers) {
+    } else if entry is :unreadable and homes.get(id) is some(numbers) {
       piece_together(pages, id, numbers)
     } else {
       none
@@ -120,7 +132,7 @@ fn sort_out(listed: [u32?], pages: [Page?], contradicted: Set<PageNumber>) -> Re
       if sources.any(number => contradicted.has(number)) { out_of_date.push(id) }
       projects.push(rescued)
     } else {
-      if entry is some(1..) or homes.has(id) { lost.push(id) }
+      if entry is :known(1..) or homes.has(id) { lost.push(id) }
       projects.push(none)
     }
   }
@@ -130,16 +142,10 @@ fn sort_out(listed: [u32?], pages: [Page?], contradicted: Set<PageNumber>) -> Re
 
 pub fn rescue(remains: Remains) -> Rescue {
   pages = remains.rows.map(body => page.decode(try body))
-  var contradicted = Set<PageNumber>()
-  for at, slot in pages {
-    number = PageNumber(at + 1)
-    if slot is some(contents) and is_contradicted(remains, number, contents) {
-      _ = contradicted.add(number)
-    }
-  }
-
-  listed = page_list.remaining_entries(remains.directory, pager.space_in(remains.page_size))
-  var rescued = sort_out(listed, pages, contradicted)
+  space = pager.space_in(remains.page_size)
+  directory = page_list.entries_in(remains.directory, space)
+  space_map = page_list.entries_in(remains.space_map, space)
+  var rescued = sort_out(directory, pages, find_contradicted(pages, space, directory, space_map))
   rescued.losses.may_have_others =
     remains.directory.any(body => body is none) and pages.any(slot => slot is none)
   rescued.losses.may_have_edits = remains.is_log_damaged

@@ -5,6 +5,7 @@
 part layout, proofs/store
 
 import io
+import ./damage
 import ./division
 import ./first_fit { FirstFit }
 import ./page { Page, PageNumber, ProjectId, Segment }
@@ -111,13 +112,7 @@ pub fn Store.read_page(edit self, number: PageNumber) -> Page {
   decode_page(number, @pages.read(rows_page(number)))
 }
 
-const wrong_room = "doesn't have the room that the space map says"
-
-// Says how the directory or the space map contradicts this page, if either does. Some page is then
-// an old copy, which has a good checksum, and an edit that believed it could destroy a quote.
-//
-// A later part of a divided project isn't looked up. It's only reached by way of the part before
-// it, or else because the space map has the wrong room for it.
+// Asks `damage.contradiction`, reading only the pages of the lists that it needs.
 fn Store.contradiction(edit self, number: PageNumber, contents: Page) -> Text? {
   spec before = (old self).now()
   claim @has_only_read(old self)
@@ -126,15 +121,9 @@ fn Store.contradiction(edit self, number: PageNumber, contents: Page) -> Text? {
       and (result is none) == (is_confirmed(before, number) and not contents.is_wrongly_shared())
   }
 
-  if page_list.denies(edit @pages, :space, [number], contents.room(@pages.space())) {
-    wrong_room
-  } else if page_list.denies(edit @pages, :directory, contents.first_parts(), number) {
-    "has rows that the directory doesn't lead to"
-  } else if contents.is_wrongly_shared() {
-    "is shared by a divided project"
-  } else {
-    none
-  }
+  damage.contradiction(number, contents, @pages.space(), (file, indexes, value) => {
+    page_list.denies(edit @pages, file, indexes, value)
+  })
 }
 
 // Fails if this page is contradicted.
@@ -225,7 +214,7 @@ fn Store.write_page(edit self, number: PageNumber, contents: Page) {
 }
 
 // What the space map says of each page.
-pub fn Store.rooms(edit self) -> List<u32?> { page_list.entries(edit @pages, :space) }
+pub fn Store.rooms(edit self) -> List<page_list.Entry> { page_list.entries(edit @pages, :space) }
 
 fn Store.set_room(edit self, number: PageNumber, room: u32) {
   spec before = (old self).now()
@@ -255,7 +244,7 @@ fn Store.read_offered(edit self, number: PageNumber, room: u32) -> Page {
   contents = decode_page(number, @pages.probe(rows_page(number)))
   @check_page(number)
   if contents.room(@pages.space()) != room {
-    fail pager.damaged_page(rows_page(number), wrong_room)
+    fail pager.damaged_page(rows_page(number), damage.wrong_room)
   }
 
   contents
@@ -279,7 +268,10 @@ fn Store.find_room(edit self, needed: Int) -> (PageNumber, Page) {
       and is_on_page(@now(), result.0, result.1)
   }
 
-  if @search is none { @search = FirstFit(@rooms().map(room => room else 0)) }
+  if @search is none {
+    @search = FirstFit(@rooms().map(room => room.value() else 0))
+  }
+
   while @search is some(search) and search.find(needed) is some(index) {
     invariant @search is not none and @keeps_reservations(old self, none)
 
@@ -290,10 +282,10 @@ fn Store.find_room(edit self, needed: Int) -> (PageNumber, Page) {
       fail pager.damaged_page(rows_page(number), "is missing")
     }
 
-    contents = @read_offered(number, room) catch Fault(damage) {
+    contents = @read_offered(number, room) catch Fault(fault) {
       // The stored map is left as it is, so the page is used again if it's mended.
       if edit @search is some(rooms) { rooms.set(index, 0) }
-      @passed_over.push(damage)
+      @passed_over.push(fault)
       continue
     }
 
