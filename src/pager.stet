@@ -118,32 +118,6 @@ pub spec fn Pager.has_only_read(self, earlier: Pager) -> Bool {
 
 fn new_salt() -> u64 { Random.bytes(8).load_le64(0) }
 
-// The receipt is never synced. An old one or none at all is safe, and only notices less.
-fn Home.open_receipt(self) -> io.File { @folder.open_to_write(@path("receipt"), durable: false) }
-
-// Names one of a store's files, other than its log, that has something in it. A killed init leaves
-// only empty ones.
-fn Home.used_file(self) -> Text? {
-  for name in companions {
-    if @folder.stat(@path(name)) is some(stat) and stat.size > 0 { return name }
-  }
-
-  none
-}
-
-// Fails unless a store can be made in this folder without writing over anything.
-fn Home.check_vacant(self) {
-  // The log is looked for last, since a store that's being made meanwhile gets that first.
-  used = @used_file()
-  if @folder.exists(@path("log")) { fail Fault.already_exists }
-  if used is some(name) { fail Fault.in_the_way(name) }
-}
-
-// The same, for a folder that may not be there yet.
-pub fn check_vacant(folder: Path) {
-  if io.stat(folder)?.kind is :folder { find(folder).check_vacant() }
-}
-
 // Begins the first turn at a new store. The folder only gets empty files, and isn't a store until
 // `publish` ends that turn.
 pub fn prepare(folder: Path, page_size: PageSize) -> Pager {
@@ -176,12 +150,6 @@ pub fn prepare(folder: Path, page_size: PageSize) -> Pager {
   _ = home.open_receipt()
   header = redo.Header { page_size, salt: new_salt() }
   Pager { home, _lock: lock, files, header, log_size: 0, page_counts: header.page_counts }
-}
-
-spec fn has_saved_log(home: Home) -> Bool {
-  any io.Folder.save(folder, path, _, _, durable) returned _ {
-    folder.name == home.folder.name and path == home.path("log") and durable
-  }
 }
 
 // Makes a prepared folder a store, with all of this turn's pages or not at all. It's the log that
@@ -229,16 +197,6 @@ pub fn Pager.publish(take self) {
 
 pub fn create(folder: Path, page_size: PageSize) { prepare(folder, page_size).publish() }
 
-// What it means that this folder has no log.
-fn Home.no_log(self) -> Fault {
-  name = @used_file() else return :no_store
-  :damaged("it has a {name} file, but no log")
-}
-
-fn damaged_log(damage: redo.Damaged) -> Fault {
-  :damaged("the log can't be read from byte {damage.at}")
-}
-
 // Pages only reach their files from the log. So a longer file means that this log is an old one,
 // and a checkpoint would cut that file's newer pages off.
 fn check_log_knows(file: PageFile, size: Size, page_count: u32, page_size: PageSize) {
@@ -247,64 +205,27 @@ fn check_log_knows(file: PageFile, size: Size, page_count: u32, page_size: PageS
   }
 }
 
-pub fn open(folder: Path, access: Access) -> Pager { find(folder).open(access) }
-
-pub fn Home.open(take self, access: Access) -> Pager {
-  // Recovery doesn't change a page file until the log that it's working from is durable.
-  claim before Pager.checkpoint(_) { has_saved_log(old self) }
-
-  // What's saved afresh is every whole record that was read.
-  claim before Pager.checkpoint(_) {
-    any redo.parse(log, _) returned found {
-      any io.Folder.save(_, _, data, _, _) returned _ { log.slice(0, found.end) == data }
-    }
-  }
-
-  lock = @wait_for_turn(access)
-  stored: List<u8>? = some(@folder.read(@path("log"))) catch io.Error { reason: :missing, .. } {
-    none
-  }
-
-  if access is :writing and @first_rows is some(rows) { @check_still_has(rows) }
-
-  log = stored else fail @no_log()
-  receipt = @folder.read(@path("receipt")) catch io.Error { reason: :missing, .. } { List<u8>() }
-  redo.Contents { header, images, end, ending } = redo.parse(log, receipt) catch e {
-    fail damaged_log(e)
-  }
-
-  if access is :reading and ending is :unsealed {
-    // A power cut could still undo that commit, so it's made durable before anybody sees it.
-    _ = take lock
-    return @open(:writing)
-  }
-
-  var files = List<io.File>()
-  for file in PageFile.all {
-    path = @path(file.name)
-    files.push(
-      if access is :reading {
-        @folder.open(path)
-      } else {
-        @folder.open_to_write(path, create: false)
-      }
-    )
-  }
-
+// Begins a turn with the pages as this log left them.
+fn resume(
+  take home: Home,
+  take lock: io.Lock,
+  take files: List<io.File>,
+  take log: redo.Contents,
+) -> Pager {
+  redo.Contents { header, images, end, .. } = take log
   Replayed { page_counts, logged } = replay(header, images)
-  var pager = Pager { home: self, _lock: lock, files, header, log_size: end, logged, page_counts }
   for file in PageFile.all {
-    check_log_knows(file, pager.files[Int(file)].size(), pager.page_count(file), pager.page_size())
+    check_log_knows(file, files[Int(file)].size(), page_counts[Int(file)], header.page_size)
   }
 
-  if access is :writing and ending is not :clean {
-    // If the last writer's sync failed, its record reads back but may never reach the disk, however
-    // often it's synced. So it's saved afresh before anything is built on it.
-    pager.home.folder.save(pager.home.path("log"), log[..end])
-    pager.checkpoint()
-  }
+  Pager { home, _lock: lock, files, header, log_size: end, logged, page_counts }
+}
 
-  pager
+// Empties a log that didn't end cleanly. If the last writer's sync failed, its record reads back
+// but may never reach the disk, however often it's synced. So the log is saved afresh first.
+fn Pager.recover(edit self, whole_records: [u8]) {
+  @home.folder.save(@home.path("log"), whole_records)
+  @checkpoint()
 }
 
 pub fn Pager.page_size(self) -> PageSize { @header.page_size }

@@ -26,24 +26,27 @@ fn read_to_failure(file: io.File) -> (List<u8>, Bool) {
   (found, true)
 }
 
-fn Home.read_log_remains(self) -> redo.Contents {
-  file = @folder.open(@path("log")) catch io.Error { reason: :missing, .. } { fail @no_log() }
+fn read_log_remains(home: Home) -> redo.Contents {
+  file = home.folder.open(home.path("log")) catch io.Error { reason: :missing, .. } {
+    fail home.no_log()
+  }
+
   (log, is_whole) = read_to_failure(file)
-  receipt = @folder.read(@path("receipt")) catch _ { List<u8>() }
+  receipt = home.folder.read(home.path("receipt")) catch _ { List<u8>() }
   var contents = redo.parse_to_damage(log, receipt) catch e { fail damaged_log(e) }
   if not is_whole { contents.ending = :damaged }
   contents
 }
 
 // Returns the file and its size, or none if it can't be read at all.
-fn Home.open_remains(self, file: PageFile) -> (io.File, Size)? {
-  opened = @folder.open(@path(file.name)) catch _ { return none }
+fn open_remains(home: Home, file: PageFile) -> (io.File, Size)? {
+  opened = home.folder.open(home.path(file.name)) catch _ { return none }
   stat = opened.stat() catch _ { return none }
   if stat.kind is :file { (opened, stat.size) } else { none }
 }
 
-fn Home.read_pages(self, file: PageFile, page_size: PageSize, log: Replayed) -> List<List<u8>?> {
-  (count, opened) = (log.page_counts[Int(file)], @open_remains(file))
+fn read_pages(home: Home, file: PageFile, page_size: PageSize, log: Replayed) -> List<List<u8>?> {
+  (count, opened) = (log.page_counts[Int(file)], open_remains(home, file))
   if opened is some((_, size)) { check_log_knows(file, size, count, page_size) }
 
   var bodies = List<List<u8>?>()
@@ -68,16 +71,16 @@ pub fn read_remains(folder: Path) -> Remains {
   // It only writes to recover a log that isn't damaged.
   claim never uses files except [files.read, find, Home.wait_for_turn, Home.open]
   claim before Home.open(_, _) {
-    last Home.read_log_remains returned log and log.ending is :unsealed
+    last read_log_remains returned log and log.ending is :unsealed
   }
 
   home = find(folder)
   lock = home.wait_for_turn(:reading)
-  redo.Contents { header, images, ending, .. } = home.read_log_remains()
+  redo.Contents { header, images, ending, .. } = read_log_remains(home)
   (page_size, replayed) = (header.page_size, replay(header, images))
-  rows = home.read_pages(:rows, page_size, replayed)
-  directory = home.read_pages(:directory, page_size, replayed)
-  space_map = home.read_pages(:space, page_size, replayed)
+  rows = read_pages(home, :rows, page_size, replayed)
+  directory = read_pages(home, :directory, page_size, replayed)
+  space_map = read_pages(home, :space, page_size, replayed)
 
   // The last commit is made durable, as for any read. A store that can't be written is still worth
   // rescuing, so that's allowed to fail.

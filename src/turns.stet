@@ -61,9 +61,3 @@ fn wait_in(queue: io.File, access: Access) {
     }
   }
 }
-
-fn Home.wait_for_turn(self, access: Access) -> io.Lock {
-  queue = @open_rows()
-  if queue is some(file) { wait_in(file, access) }
-  @folder.lock(shared: access is :reading)
-}
