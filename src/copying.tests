@@ -56,10 +56,10 @@ test "a copy has the same projects and numbers, each placed as a new one would b
       expect pages.map(number => Int(number)) == List.filled_by(pages.size, i => rooms.size + i + 1)
       rooms.grow_by(pages.size, 0)
     } else {
-      home = rooms.find_where(room => room - size >= space / 8) else rooms.size
-      rooms.grow_to(home + 1, space)
-      rooms[home] -= size
-      expect pages == [PageNumber(home + 1)]
+      chosen = rooms.find_where(room => room - size >= space / 8) else rooms.size
+      rooms.grow_to(chosen + 1, space)
+      rooms[chosen] -= size
+      expect pages == [PageNumber(chosen + 1)]
     }
   }
 

@@ -171,15 +171,15 @@ spec fn is_vacated(
 
 // The segment has been put on this page, which had only whole projects, and the directory leads
 // there.
-spec fn is_lodged(after: Snapshot, before: Snapshot, segment: Segment, home: PageNumber) -> Bool {
-  is_redirected(after, before, segment.project, home)
+spec fn is_lodged(after: Snapshot, before: Snapshot, segment: Segment, to: PageNumber) -> Bool {
+  is_redirected(after, before, segment.project, to)
     and (every id: ProjectId {
-      if segment_on(before, home, id) is some(other) { other.is_whole() }
+      if segment_on(before, to, id) is some(other) { other.is_whole() }
     })
     and every number: PageNumber {
       every id: ProjectId {
         segment_on(after, number, id)
-          == if id == segment.project and number == home {
+          == if id == segment.project and number == to {
             some(segment)
           } else {
             segment_on(before, number, id)

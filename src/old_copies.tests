@@ -81,7 +81,7 @@ pub fn Survey.pages_of(self, id: Int) -> List<Int> {
 }
 
 // The pages that have any of its rows.
-pub fn Survey.homes_of(self, id: Int) -> List<Int> {
+pub fn Survey.pages_with_rows_of(self, id: Int) -> List<Int> {
   List
     .filled_by(@rows.size, at => at + 1)
     .filter(number => @rows[number - 1].segment(ProjectId(id)) is not none)

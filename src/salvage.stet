@@ -29,18 +29,18 @@ spec fn has_part(pages: [Page?], id: ProjectId) -> Bool {
 }
 
 // The pages that have a part of each project, whatever the directory says.
-fn find_homes(pages: [Page?]) -> Map<ProjectId, List<PageNumber>> {
+fn find_parts(pages: [Page?]) -> Map<ProjectId, List<PageNumber>> {
   claim every id: ProjectId { result.has(id) == has_part(pages, id) }
 
-  var homes = Map<ProjectId, List<PageNumber>>()
+  var parts = Map<ProjectId, List<PageNumber>>()
   for at, slot in pages {
     contents = slot else continue
     for segment in contents.segments {
-      homes.get_or_insert(segment.project, []).push(PageNumber(at + 1))
+      parts.get_or_insert(segment.project, []).push(PageNumber(at + 1))
     }
   }
 
-  homes
+  parts
 }
 
 // Follows a project's parts as a fetch does. Returns it, and the pages that it came from.
@@ -63,11 +63,11 @@ fn follow(pages: [Page?], id: ProjectId, first: PageNumber) -> (Project, List<Pa
 fn piece_together(
   pages: [Page?],
   id: ProjectId,
-  homes: [PageNumber],
+  numbers: [PageNumber],
 ) -> (Project, List<PageNumber>)? {
-  first = try homes.first_where(number => pages[number - 1]?.segment(id)?.part == 0)
+  first = try numbers.first_where(number => pages[number - 1]?.segment(id)?.part == 0)
   found = try follow(pages, id, first)
-  if found.1.size == homes.size { found } else { none }
+  if found.1.size == numbers.size { found } else { none }
 }
 
 // The pages that an edit would find to be contradicted.
@@ -104,11 +104,11 @@ fn sort_out(directory: [Entry], pages: [Page?], contradicted: Set<PageNumber>) -
     }
   }
 
-  homes = find_homes(pages)
+  parts = find_parts(pages)
 
   // A project that's past the directory's end counts as removed.
   var first_pages = copy directory
-  first_pages.grow_to(homes.keys().max() else 0, :missing)
+  first_pages.grow_to(parts.keys().max() else 0, :missing)
 
   var projects = List<Project?>(), lost = List<ProjectId>(), out_of_date = List<ProjectId>()
   for at, entry in first_pages {
@@ -116,13 +116,13 @@ fn sort_out(directory: [Entry], pages: [Page?], contradicted: Set<PageNumber>) -
       lost.has(other)
         == (other <= at
           and projects[other - 1] is none
-          and (first_pages[other - 1] is :known(1..) or homes.has(other)))
+          and (first_pages[other - 1] is :known(1..) or parts.has(other)))
     }
 
     id = ProjectId(at + 1)
     found: (Project, List<PageNumber>)? = if entry is :known(first) {
       if PageNumber.of(first) is some(number) { follow(pages, id, number) } else { none }
-    } else if entry is :unreadable and homes.get(id) is some(numbers) {
+    } else if entry is :unreadable and parts.get(id) is some(numbers) {
       piece_together(pages, id, numbers)
     } else {
       none
@@ -132,7 +132,7 @@ fn sort_out(directory: [Entry], pages: [Page?], contradicted: Set<PageNumber>) -
       if sources.any(number => contradicted.has(number)) { out_of_date.push(id) }
       projects.push(rescued)
     } else {
-      if entry is :known(1..) or homes.has(id) { lost.push(id) }
+      if entry is :known(1..) or parts.has(id) { lost.push(id) }
       projects.push(none)
     }
   }

@@ -166,7 +166,8 @@ test "whichever writes were lost, just the projects that come from contradicted 
   for at, copied in found.projects {
     if copied is none { continue }
     is_doubtful = match spoiled {
-      some("directory") => survey.homes_of(at + 1).any(number => survey.has_wrong_room(number))
+      some("directory") =>
+        survey.pages_with_rows_of(at + 1).any(number => survey.has_wrong_room(number))
       some("space") => survey.pages_of(at + 1).any(number => survey.has_stray_rows(number))
       else => survey.bad_page_of(at + 1) is not none
     }

@@ -355,7 +355,7 @@ pub fn Store.fetch(edit self, id: ProjectId) -> Project? {
     }
   }
 
-  proof if is_sound(before) { has_a_home(before, id) }
+  proof if is_sound(before) { lives_on_its_chain(before, id) }
 
   put_together(id, @segments(id))
 }
@@ -371,7 +371,7 @@ pub fn Store.fetch_to_edit(edit self, id: ProjectId) -> Project? {
     }
   }
 
-  proof if is_sound(before) { has_a_home(before, id) }
+  proof if is_sound(before) { lives_on_its_chain(before, id) }
 
   segments = @segments(id)
   for placed in segments { @check_page(placed.page) }
@@ -464,34 +464,34 @@ fn Store.save_whole(edit self, take segment: Segment, from: [PageNumber]) -> Lis
   claim before Page.put(_, _, space) { space == before.space }
 
   id = segment.project
-  proof if is_valid { has_a_home(before, id) }
-  home = from.first() else {
+  proof if is_valid { lives_on_its_chain(before, id) }
+  first = from.first() else {
     _lodging = @lodge(segment)
     proof if @pages.is_steady and is_valid { arrives(@now(), before, saved, _lodging) }
     return []
   }
 
   @vacate(id, from[1..])
-  var contents = @read_page(home)
+  var contents = @read_page(first)
 
   // allow(slow-guard): it only adds up the segments of one page
   leaver = contents.put(segment, @pages.space())
-  @write_page(home, contents)
+  @write_page(first, contents)
   spec between = @now()
-  prove if @pages.is_steady and is_valid { is_put(between, before, saved, home, leaver) }
+  prove if @pages.is_steady and is_valid { is_put(between, before, saved, first, leaver) }
   if take leaver is some(moved) {
     spec left = moved
     project = moved.project
     to = @lodge(moved)
     proof if @pages.is_steady and is_valid {
-      evicts(@now(), between, before, saved, home, left, to)
+      evicts(@now(), between, before, saved, first, left, to)
     }
 
-    return [Move { project, from: [home], to: [to] }]
+    return [Move { project, from: [first], to: [to] }]
   }
 
-  proof if @pages.is_steady and is_valid { stays(@now(), before, saved, home) }
-  if from.size > 1 { [Move { project: id, from, to: [home] }] } else { [] }
+  proof if @pages.is_steady and is_valid { stays(@now(), before, saved, first) }
+  if from.size > 1 { [Move { project: id, from, to: [first] }] } else { [] }
 }
 
 // Saves a project that needs several pages. It keeps those that it had to itself.
@@ -506,8 +506,8 @@ fn Store.save_divided(
   claim @pages.follows(old @pages)
   claim if succeeds and @pages.is_steady and is_valid { is_replaced(@now(), before, id, pieces) }
 
-  proof if is_valid { has_a_home(before, id) }
-  is_sharing = from is [home] and @read_page(home).segments.size > 1
+  proof if is_valid { lives_on_its_chain(before, id) }
+  is_sharing = from is [only] and @read_page(only).segments.size > 1
   var to = copy from.first_items(if is_sharing { 0 } else { pieces.size })
   @vacate(id, from[to.size..])
   while to.size < pieces.size {
@@ -583,7 +583,7 @@ pub fn Store.remove(edit self, id: ProjectId) {
   @vacate(id, @pages_of(id))
   @set_first_page(id, none)
   proof if @pages.is_steady and is_sound(before) {
-    has_a_home(before, id)
+    lives_on_its_chain(before, id)
     replaces(@now(), before, id, [], [])
   }
 }

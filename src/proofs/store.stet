@@ -20,7 +20,7 @@ proof fn is_the_chain(pages: Snapshot, id: ProjectId, chain: [PageNumber]) {
   follows_chain(pages, id, chain, 0)
 }
 
-proof fn has_a_home(pages: Snapshot, id: ProjectId) {
+proof fn lives_on_its_chain(pages: Snapshot, id: ProjectId) {
   require is_sound(pages)
   claim lives_on(pages, id, chain_of(pages, id)) and shares_only_whole(pages)
 }
@@ -56,9 +56,9 @@ proof fn untouched_is_kept(after: Snapshot, before: Snapshot, id: ProjectId) {
 }
 
 // A whole project's page is its only one.
-proof fn whole_has_one_page(pages: Snapshot, id: ProjectId, home: PageNumber) {
-  require is_sound(pages), segment_on(pages, home, id) is some(segment) and segment.is_whole()
-  claim lives_on(pages, id, [home])
+proof fn whole_has_one_page(pages: Snapshot, id: ProjectId, number: PageNumber) {
+  require is_sound(pages), segment_on(pages, number, id) is some(segment) and segment.is_whole()
+  claim lives_on(pages, id, [number])
 }
 
 proof fn moved_is_kept(
@@ -106,17 +106,17 @@ spec fn is_put(
   after: Snapshot,
   before: Snapshot,
   segment: Segment,
-  home: PageNumber,
+  first: PageNumber,
   leaver: Segment?,
 ) -> Bool {
   has_same_directory(after, before) and every number: PageNumber {
     every id: ProjectId {
       segment_on(after, number, id)
-        == if number == home and id == leaver?.project {
+        == if number == first and id == leaver?.project {
           none
         } else if id != segment.project {
           segment_on(before, number, id)
-        } else if number == home {
+        } else if number == first {
           some(segment)
         } else {
           none
@@ -125,21 +125,21 @@ spec fn is_put(
   }
 }
 
-proof fn arrives(after: Snapshot, before: Snapshot, segment: Segment, home: PageNumber) {
+proof fn arrives(after: Snapshot, before: Snapshot, segment: Segment, first: PageNumber) {
   require is_found_on(before, segment.project, []),
     segment.is_whole(),
-    is_lodged(after, before, segment, home)
+    is_lodged(after, before, segment, first)
   claim is_replaced(after, before, segment.project, [segment.rows])
 
-  replaces(after, before, segment.project, [home], [segment.rows])
+  replaces(after, before, segment.project, [first], [segment.rows])
 }
 
-proof fn stays(after: Snapshot, before: Snapshot, segment: Segment, home: PageNumber) {
-  require is_sound(before), chain_of(before, segment.project).first() == home, segment.is_whole()
-  require is_put(after, before, segment, home, none)
+proof fn stays(after: Snapshot, before: Snapshot, segment: Segment, first: PageNumber) {
+  require is_sound(before), chain_of(before, segment.project).first() == first, segment.is_whole()
+  require is_put(after, before, segment, first, none)
   claim is_replaced(after, before, segment.project, [segment.rows])
 
-  replaces(after, before, segment.project, [home], [segment.rows])
+  replaces(after, before, segment.project, [first], [segment.rows])
 }
 
 proof fn evicts(
@@ -147,30 +147,30 @@ proof fn evicts(
   between: Snapshot,
   before: Snapshot,
   segment: Segment,
-  home: PageNumber,
+  first: PageNumber,
   leaver: Segment,
   to: PageNumber,
 ) {
-  require is_sound(before), chain_of(before, segment.project).first() == home, segment.is_whole()
+  require is_sound(before), chain_of(before, segment.project).first() == first, segment.is_whole()
   require leaver
     == if leaver.project == segment.project {
       some(segment)
     } else {
-      segment_on(before, home, leaver.project)
+      segment_on(before, first, leaver.project)
     }
 
-  require is_put(between, before, segment, home, leaver), is_lodged(after, between, leaver, to)
+  require is_put(between, before, segment, first, leaver), is_lodged(after, between, leaver, to)
   claim is_replaced(after, before, segment.project, [segment.rows])
 
-  has_a_home(before, segment.project)
+  lives_on_its_chain(before, segment.project)
   prove shares_only_whole(between)
   prove shares_only_whole(after)
   if leaver.project == segment.project {
     replaces(after, before, segment.project, [to], [segment.rows])
   } else {
-    whole_has_one_page(before, leaver.project, home)
-    moved_is_kept(after, before, leaver.project, home, to)
-    replaces(after, before, segment.project, [home], [segment.rows])
+    whole_has_one_page(before, leaver.project, first)
+    moved_is_kept(after, before, leaver.project, first, to)
+    replaces(after, before, segment.project, [first], [segment.rows])
   }
 }
 
