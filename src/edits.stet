@@ -5,7 +5,7 @@ import ./page { ProjectId }
 import ./pager { Fault, Home, Snapshot }
 import ./project { Item, Line, Name, Note, Price, Project, Quantity, Refusal, RepricedDesign }
 import ./report
-import ./store { Move, Store }
+import ./store { Move, PassedOver, Store }
 
 // The number of a project, a design or a cabinet, or `last` for the newest one.
 pub data Ref { number: Int? }
@@ -86,8 +86,6 @@ pub program_only type Session {
   last_stored: u32,
   // The projects that have been edited, with none for a removed one. New ones are in number order.
   drafts: Map<ProjectId, Project?> = Map(),
-  // What's wrong with each project that a repricing has passed over.
-  unreadable: Map<ProjectId, Fault> = Map(),
 }
   // No edit touches a page before the commit.
   claim every pub method { @store.has_only_read(old @store) }
@@ -105,7 +103,7 @@ fn Session.change<E>(
 ) -> Text {
   id = target.project_id(() => @last_project)
   if not @drafts.has(id) {
-    @drafts[id] = @store.fetch_to_edit(id) else fail Refusal.no_project(id)
+    @drafts[id] = @store.fetch(id, :to_edit) else fail Refusal.no_project(id)
   }
 
   edit draft = @drafts.get(id) else panic("it was just added")
@@ -306,15 +304,7 @@ fn Session.reprice_project(
     return edited.reprice(code, price)
   }
 
-  found = @store.fetch_to_edit(id) catch Fault(damage) {
-    // Damaged rows mustn't stop other projects being edited, but a damaged directory stops any
-    // edit.
-    @store.check_directory(id)
-    @unreadable[id] = damage
-    return []
-  }
-
-  var stored = found else return []
+  var stored = @store.fetch_or_pass_over(id) else return []
   designs = stored.reprice(code, price)
 
   // Every draft is held in memory and saved again, so a project that's unchanged doesn't get one.
@@ -324,10 +314,7 @@ fn Session.reprice_project(
 
 pub data Committed {
   moves: List<Move>,
-  // What's wrong with each page that would have been used, if it weren't damaged.
-  passed_over: List<Fault> = [],
-  // What's wrong with each project that a repricing couldn't read.
-  unreadable: Map<ProjectId, Fault> = Map(),
+  passed_over: PassedOver = PassedOver {},
   // Why the log couldn't be tidied after the edits were saved.
   warning: io.Error?,
 }
@@ -376,17 +363,12 @@ pub fn Session.commit(take self) -> Committed {
     if draft is some(edited) { moves.append(opened.save(id, edited)) } else { opened.remove(id) }
   }
 
-  if @last_project > @last_stored { opened.check_ends_at(@last_stored) }
+  if @last_project > @last_stored { opened.check_new_numbers_are_free(@last_stored) }
 
   // One save can push out a project that this session added, or that it goes on to move or remove.
   reported = joined(moves).filter(move => {
     move.project <= @last_stored and drafts.get(move.project) is not some(none)
   })
 
-  Committed {
-    moves: reported,
-    passed_over: opened.passed_over,
-    unreadable: @unreadable,
-    warning: opened.commit(),
-  }
+  Committed { moves: reported, passed_over: opened.findings.passed_over, warning: opened.commit() }
 }

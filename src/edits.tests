@@ -368,7 +368,7 @@ test "whichever writes were lost, a batch leaves contradicted pages and other pr
         _ = session.run("cabinet reprice B0 2")
         for at, (is_readable, found) in fetched {
           is_damaged = not is_readable or before.bad_page_of(at + 1) is not none
-          expect session.unreadable.has(ProjectId(at + 1)) == is_damaged
+          expect session.store.findings.passed_over.projects.has(ProjectId(at + 1)) == is_damaged
           if found is not none and not is_damaged { _ = edited.add(at + 1) }
         }
 
@@ -405,14 +405,14 @@ test "whichever writes were lost, a batch leaves contradicted pages and other pr
   }
 
   // A batch that adds a project hasn't passed over such a page, for room or in a repricing.
-  skipped = committed.unreadable.filter((id, _) => fetched[id - 1].0).values()
-  for warning in committed.passed_over + skipped {
+  skipped = committed.passed_over.projects.filter((id, _) => fetched[id - 1].0).values()
+  for warning in committed.passed_over.pages + skipped {
     expect not (is_adding and unlisted.any(number => names_page(warning, number)))
   }
 
   after = survey()
   for at, contents in before.rows {
-    is_passed_over = committed.passed_over.any(fault => names_page(fault, at + 1))
+    is_passed_over = committed.passed_over.pages.any(fault => names_page(fault, at + 1))
     if is_passed_over { expect before.is_contradicted(at + 1) }
     if before.is_contradicted(at + 1) {
       expect after.rows[at] == contents and after.is_contradicted(at + 1)

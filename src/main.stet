@@ -142,11 +142,11 @@ fn salvage_store(original: Path, folder: Path, options: CopyOptions) -> Text {
 fn finish(take session: edits.Session, take output: Text) -> Text {
   committed = session.commit()
   for move in committed.moves { output.add(report.move(move)) }
-  for damage in committed.passed_over {
+  for damage in committed.passed_over.pages {
     io.print_error("quotes: the edit is saved, but passed over a page because {damage.message()}")
   }
 
-  for id, damage in committed.unreadable {
+  for id, damage in committed.passed_over.projects {
     io.print_error("quotes: project {id} wasn't repriced, because {damage.message()}")
   }
 

@@ -1,5 +1,4 @@
 // Finds the projects in what remains of a damaged store, and says what's lost.
-import ./damage
 import ./page { Page, PageNumber, ProjectId, Space }
 import ./page_list { Entry }
 import ./pager { Remains }
@@ -81,7 +80,7 @@ fn find_contradicted(
   for at, slot in pages {
     contents = slot else continue
     number = PageNumber(at + 1)
-    problem = damage.contradiction(number, contents, space, (file, indexes, value) => {
+    problem = store.contradiction(number, contents, space, (file, indexes, value) => {
       list = if file is :directory { directory } else { space_map }
       indexes.any(index => (list.get(Int(index) - 1) else :missing).denies(value))
     })

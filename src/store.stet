@@ -2,29 +2,23 @@
 //
 // The directory has each project's first page, or 0 once it's removed. The space map has each
 // page's room. Both change in the same commit as the rows do.
-part layout, proofs/store
+part damage, layout, proofs/store
 
 import io
-import ./damage
 import ./division
 import ./first_fit { FirstFit }
-import ./page { Page, PageNumber, ProjectId, Segment }
+import ./page { Page, PageNumber, ProjectId, Segment, Space }
 import ./page_list
 import ./pager { Fault, Pager, Snapshot }
 import ./project { Project }
-import ./redo { Address, PageSize }
+import ./redo { Address, PageFile, PageSize }
 import ./rows
 
 pub program_only type Store {
   pub readonly pages: Pager,
   // The space map, once something has needed to search it.
   search: FirstFit? = none,
-  // What's wrong with each page that the search has passed over.
-  pub readonly passed_over: List<Fault> = [],
-  // The pages of rows that this turn may write on: those that it has checked or added.
-  trusted: Set<PageNumber> = Set(),
-  // The projects that it has found on contradicted pages, each with such a page.
-  doubted: Map<ProjectId, PageNumber> = Map(),
+  pub readonly findings: Findings = Findings {},
 }
 
 pub spec fn Store.now(self) -> Snapshot { @pages.snapshot() }
@@ -112,66 +106,6 @@ pub fn Store.read_page(edit self, number: PageNumber) -> Page {
   decode_page(number, @pages.read(rows_page(number)))
 }
 
-// Asks `damage.contradiction`, reading only the pages of the lists that it needs.
-fn Store.contradiction(edit self, number: PageNumber, contents: Page) -> Text? {
-  spec before = (old self).now()
-  claim @has_only_read(old self)
-  claim if @pages.is_steady and is_read_as(before, number, contents) {
-    succeeds
-      and (result is none) == (is_confirmed(before, number) and not contents.is_wrongly_shared())
-  }
-
-  damage.contradiction(number, contents, @pages.space(), (file, indexes, value) => {
-    page_list.denies(edit @pages, file, indexes, value)
-  })
-}
-
-// Fails if this page is contradicted.
-fn Store.check_page(edit self, number: PageNumber) {
-  spec before = (old self).now()
-  claim @has_only_read(old self)
-
-  // Whatever the files hold, a page is only trusted once the others have confirmed it.
-  claim if succeeds and @pages.is_steady {
-    (old @trusted).has(number) or is_confirmed(before, number)
-  }
-
-  claim every other: PageNumber {
-    @trusted.has(other) == ((old @trusted).has(other) or (succeeds and other == number))
-  }
-
-  // A healthy store's pages all pass.
-  claim if @pages.is_steady and is_sound(before) and has_right_rooms(before) {
-    every id: ProjectId {
-      if segment_on(before, number, id) is not none { succeeds }
-    }
-  }
-
-  if @trusted.has(number) { return }
-  contents = @read_page(number)
-  proof if @pages.is_steady and is_sound(before) and has_right_rooms(before) {
-    is_healthy_page(before, number, contents)
-  }
-
-  if @contradiction(number, contents) is some(problem) {
-    for segment in contents.segments { @doubted[segment.project] = number }
-    fail pager.damaged_page(rows_page(number), problem)
-  }
-
-  _ = @trusted.add(number)
-}
-
-// Fails if this turn has come upon a project that's after `last`, the directory's last number when
-// the turn began. That project's number would otherwise be given out again.
-pub fn Store.check_ends_at(self, last: u32) {
-  for id, number in @doubted {
-    if id > last {
-      problem = "has project {id}, whose number the directory hasn't given out"
-      fail pager.damaged_page(rows_page(number), problem)
-    }
-  }
-}
-
 fn Store.write_page(edit self, number: PageNumber, contents: Page) {
   spec before = (old self).now()
   claim @pages.follows(old @pages)
@@ -204,7 +138,12 @@ fn Store.write_page(edit self, number: PageNumber, contents: Page) {
       or Store.check_page(_, address.number) returned _
   }
 
-  if number <= @pages.page_count(:rows) { @check_page(number) } else { _ = @trusted.add(number) }
+  if number <= @pages.page_count(:rows) {
+    @check_page(number)
+  } else {
+    _ = @findings.trusted.add(number)
+  }
+
   body = contents.encode()
 
   // An edit to a divided project often leaves most of its pages alone, and those aren't logged.
@@ -233,21 +172,6 @@ fn Store.set_first_page(edit self, id: ProjectId, first: PageNumber?) {
   claim if succeeds and @pages.is_steady { is_redirected(@now(), before, id, first) }
 
   page_list.set(edit @pages, :directory, id, first else 0)
-}
-
-// Reads a page that the space map says has this much room.
-fn Store.read_offered(edit self, number: PageNumber, room: u32) -> Page {
-  claim @has_only_read(old self)
-  claim if succeeds and room > 0 { has_room(result, room, @now().space) }
-  claim if succeeds and @pages.is_steady { is_on_page(@now(), number, result) }
-
-  contents = decode_page(number, @pages.probe(rows_page(number)))
-  @check_page(number)
-  if contents.room(@pages.space()) != room {
-    fail pager.damaged_page(rows_page(number), damage.wrong_room)
-  }
-
-  contents
 }
 
 // Returns the first page that has this much room and isn't damaged, with what's on it. It adds an
@@ -285,7 +209,7 @@ fn Store.find_room(edit self, needed: Int) -> (PageNumber, Page) {
     contents = @read_offered(number, room) catch Fault(fault) {
       // The stored map is left as it is, so the page is used again if it's mended.
       if edit @search is some(rooms) { rooms.set(index, 0) }
-      @passed_over.push(fault)
+      @findings.passed_over.pages.push(fault)
       continue
     }
 
@@ -303,6 +227,14 @@ spec fn are_placed(pages: Snapshot, id: ProjectId, found: [Placed], chain: [Page
   }
 }
 
+// Returns the project's first page, or none if the directory has no such project.
+fn Store.look_up(edit self, id: ProjectId) -> PageNumber? {
+  claim @has_only_read(old self)
+  claim if @pages.is_steady { succeeds and result == first_page((old self).now(), id) }
+
+  PageNumber.of(try page_list.get(edit @pages, :directory, id))
+}
+
 // Returns the project's segments in order, or none of them if there's no such project.
 pub fn Store.segments(edit self, id: ProjectId) -> List<Placed> {
   spec before = (old self).now()
@@ -312,10 +244,20 @@ pub fn Store.segments(edit self, id: ProjectId) -> List<Placed> {
     succeeds and are_placed(before, id, result, chain)
   }
 
-  first = page_list.get(edit @pages, :directory, id) else return []
-  var found = List<Placed>(), next = PageNumber.of(first)
+  @segments_from(id, @look_up(id))
+}
+
+fn Store.segments_from(edit self, id: ProjectId, first: PageNumber?) -> List<Placed> {
+  spec before = (old self).now()
+  spec chain = chain_of(before, id)
+  claim @has_only_read(old self)
+  claim if @pages.is_steady and is_chain(before, id, chain) and first == chain.first() {
+    succeeds and are_placed(before, id, result, chain)
+  }
+
+  var found = List<Placed>(), next = first
   while next is some(number) {
-    invariant if @pages.is_steady and is_chain(before, id, chain) {
+    invariant if @pages.is_steady and is_chain(before, id, chain) and first == chain.first() {
       found.size <= chain.size
         and next == chain.get(found.size)
         and are_placed(before, id, found, chain[..found.size])
@@ -341,7 +283,15 @@ pub fn Store.pages_of(edit self, id: ProjectId) -> List<PageNumber> {
   @segments(id).map(placed => placed.page)
 }
 
-pub fn Store.fetch(edit self, id: ProjectId) -> Project? {
+// A project that's on a contradicted page can be shown, but can't be edited.
+pub type Purpose = to_show | to_edit
+
+// No damage stands in the way of a fetch.
+spec fn is_fit_for(pages: Snapshot, purpose: Purpose) -> Bool {
+  is_sound(pages) and (purpose is :to_show or has_right_rooms(pages))
+}
+
+pub fn Store.fetch(edit self, id: ProjectId, purpose: Purpose = :to_show) -> Project? {
   spec before = (old self).now()
   claim @has_only_read(old self)
 
@@ -349,23 +299,21 @@ pub fn Store.fetch(edit self, id: ProjectId) -> Project? {
   claim if succeeds and result is some(found) { found.is_well_numbered() }
 
   // It finds what the last save or removal left.
-  claim if @pages.is_steady and is_sound(before) {
+  claim if @pages.is_steady and is_fit_for(before, purpose) {
     every expected: Project? {
       if holds(before, id, expected) { succeeds and result == expected }
     }
   }
 
-  proof if is_sound(before) { lives_on_its_chain(before, id) }
-
-  put_together(id, @segments(id))
+  @fetch_from(id, @look_up(id), purpose)
 }
 
-// Works as `fetch` does, but fails if the project is on a page that's contradicted.
-pub fn Store.fetch_to_edit(edit self, id: ProjectId) -> Project? {
+// The part of a fetch that's about the pages of rows, and that fails if those are damaged.
+fn Store.fetch_from(edit self, id: ProjectId, first: PageNumber?, purpose: Purpose) -> Project? {
   spec before = (old self).now()
   claim @has_only_read(old self)
   claim if succeeds and result is some(found) { found.is_well_numbered() }
-  claim if @pages.is_steady and is_sound(before) and has_right_rooms(before) {
+  claim if @pages.is_steady and is_fit_for(before, purpose) and first == first_page(before, id) {
     every expected: Project? {
       if holds(before, id, expected) { succeeds and result == expected }
     }
@@ -373,8 +321,11 @@ pub fn Store.fetch_to_edit(edit self, id: ProjectId) -> Project? {
 
   proof if is_sound(before) { lives_on_its_chain(before, id) }
 
-  segments = @segments(id)
-  for placed in segments { @check_page(placed.page) }
+  segments = @segments_from(id, first)
+  if purpose is :to_edit {
+    for placed in segments { @check_page(placed.page) }
+  }
+
   put_together(id, segments)
 }
 
@@ -398,13 +349,6 @@ fn put_together(id: ProjectId, segments: [Placed]) -> Project? {
   }
 
   decode_project(id, stored)
-}
-
-// Fails if the directory can't say where this project is.
-pub fn Store.check_directory(edit self, id: ProjectId) {
-  claim @has_only_read(old self)
-
-  _ = page_list.get(edit @pages, :directory, id)
 }
 
 pub fn decode_project(id: ProjectId, stored: [u8]) -> Project {

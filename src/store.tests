@@ -218,10 +218,12 @@ test "a damaged page of rows stops no save of a project that's elsewhere, and is
 
   // It names only damaged pages, each once.
   named = damaged.count(number => {
-    writer.passed_over.any(fault => fault.message().contains("page {number} of rows"))
+    writer.findings.passed_over.pages.any(
+      fault => fault.message().contains("page {number} of rows")
+    )
   })
 
-  expect writer.passed_over.size == named
+  expect writer.findings.passed_over.pages.size == named
   expect writer.commit() is none
   change_and_checkpoint([])
 
@@ -248,7 +250,7 @@ test "an old copy of a page is passed over, whether it has more room than it sho
   var store = open("s", :writing)
   _ = store.save(4, kitchen([]))
   expect store.pages_of(4) == [2]
-  expect store.passed_over
+  expect store.findings.passed_over.pages
     == [Fault.damaged("page 1 of rows doesn't have the room that the space map says")]
 }
 
@@ -264,7 +266,7 @@ test "rows that the directory doesn't lead to stop a save, though the page has t
   expect store.save(1, kitchen([3])) fails Fault(found) and found == fault
   expect store.remove(1) fails Fault(again) and again == fault
   _ = store.save(4, kitchen([]))
-  expect store.pages_of(4) == [2] and store.passed_over == [fault]
+  expect store.pages_of(4) == [2] and store.findings.passed_over.pages == [fault]
 }
 
 test "a divided project isn't saved over a project that shares one of its pages" {
@@ -310,7 +312,7 @@ test "a page that can't be read contradicts nothing" {
   expect store.fetch(127) == kitchen([3])
 
   io.open_to_write("s/space").write_at(512, "spoiled")
-  expect store.fetch_to_edit(140) == kitchen([16])
+  expect store.fetch(140, :to_edit) == kitchen([16])
 }
 
 test "a page of the space map that's too short doesn't get healthy pages passed over" {
@@ -331,7 +333,7 @@ test "a page of the space map that's too short doesn't get healthy pages passed 
   var store = open("s", :writing)
   expect audit.check(edit store) fails Fault.damaged("the space map has the wrong number of pages")
   _ = store.save(141, kitchen([]))
-  expect store.passed_over == [] and store.pages_of(141) == [140]
+  expect store.findings.passed_over.pages == [] and store.pages_of(141) == [140]
 }
 
 test "a page that can't be decoded is passed over, and one that the store doesn't have isn't" {
@@ -343,5 +345,5 @@ test "a page that can't be decoded is passed over, and one that the store doesn'
 
   var store = Store { pages }
   expect store.save(2, kitchen([])) fails Fault.damaged("page 2 of rows is missing")
-  expect store.passed_over == [Fault.damaged("page 1 of rows can't be decoded")]
+  expect store.findings.passed_over.pages == [Fault.damaged("page 1 of rows can't be decoded")]
 }
