@@ -3,30 +3,21 @@ import io
 import system { FakeDisk }
 import ./page { PageNumber }
 import ./rows
-import ./samples { kitchen }
+import ./stores { Step, save_or_remove }
 
 with Fs, Disk, FileInfo, FileControl = FakeDisk.new()
-
-type Slot = Int where 0 <= it <= 7
-type Count = Int where 0 <= it <= 24
-type Step = save(Slot, List<Count>) | save_small(Slot, Count) | remove(Slot)
 
 // Makes a store of small pages by these steps, and returns its projects.
 fn make_original(steps: [Step]) -> List<Project?> {
   pager.create("s", 512)
   var opened = store.open("s", :writing), model = List<Project?>()
   for step in steps {
-    change: (Slot, Project?) = match step {
-      :save(slot, counts) => (slot, some(kitchen(counts.first_items(4))))
-      :save_small(slot, count) => (slot, some(kitchen([count / 2])))
-      :remove(slot) => (slot, none)
+    if step.take_in(edit model) is some(id) {
+      _ = save_or_remove(edit opened, id, model[id - 1])
+    } else {
+      expect opened.commit() is none
+      opened = store.open("s", :writing)
     }
-
-    index = min(change.0, model.size)
-    model.grow_to(index + 1, none)
-    model[index] = change.1
-    id = ProjectId(index + 1)
-    if change.1 is some(saved) { _ = opened.save(id, saved) } else { opened.remove(id) }
   }
 
   expect opened.commit() is none

@@ -8,6 +8,7 @@ import ./project { Note }
 import ./redo { PageFile }
 import ./samples { kitchen }
 import ./store
+import ./stores { commit_and_checkpoint }
 
 // On pages of 512 bytes, projects with the shorter notes share a page, and the longest are divided.
 const note_sizes = [0, 0, 100, 100, 200, 380, 600, 1100]
@@ -28,9 +29,7 @@ fn change(edit rng: Rng, count: Int) {
     }
   }
 
-  expect opened.commit() is none
-  var tidier = pager.open("s", :writing)
-  tidier.checkpoint()
+  commit_and_checkpoint(opened)
 }
 
 // Makes the store "s", in which each project has a B0, and some pages missed the last changes.

@@ -2,6 +2,7 @@ import file_details
 import sim
 import system { FakeDisk }
 import tasks
+import ./stores { checkpoint }
 
 with Fs, Disk, FileInfo, FileControl = FakeDisk.new()
 
@@ -14,11 +15,6 @@ fn fill(count: Int, body: Str) {
   if pager.commit() is some(e) { fail e }
 }
 
-fn checkpoint_now() {
-  var pager = open("s", :writing)
-  pager.checkpoint()
-}
-
 fn bodies() -> List<Text> {
   var pager = open("s", :reading), found = List<Text>()
   for number in 1..=pager.page_count(:rows) { found.push(pager.read(at(number)).utf8_lossy()) }
@@ -29,7 +25,7 @@ test "a commit is read from the log until a checkpoint" {
   create("s", 512)
   fill(2, "old")
   expect bodies() == ["old", "old"] and io.read("s/rows").is_empty()
-  checkpoint_now()
+  checkpoint()
   fill(1, "new")
   expect bodies() == ["new", "old"] and io.read("s/rows").size == 1024
   pager = open("s", :reading)
@@ -39,9 +35,9 @@ test "a commit is read from the log until a checkpoint" {
 test "a checkpoint keeps the pages that earlier ones copied, whatever their size" {
   create("s", each(PageSize(512), 4096, 65_536))
   fill(3, "old")
-  checkpoint_now()
+  checkpoint()
   fill(1, "new")
-  checkpoint_now()
+  checkpoint()
   expect bodies() == ["new", "old", "old"]
 }
 
@@ -71,7 +67,7 @@ test "a store isn't made over another, even one that has lost its log" {
   create("s", 512)
   expect create("s", 512) fails Fault.already_exists
   fill(1, "kept")
-  checkpoint_now()
+  checkpoint()
   io.remove("s/log")
   expect create("s", 512) fails Fault.in_the_way("rows")
 }
@@ -81,7 +77,7 @@ fn make_used_store(is_checkpointed: Bool) {
   create("s", 512)
   if is_checkpointed {
     fill(2, "old")
-    checkpoint_now()
+    checkpoint()
   }
 
   fill(1, "new")
@@ -130,12 +126,12 @@ test "whichever log a store is left with, a checkpoint never costs a file any pa
 
     expect pager.commit() is none
     logs.push(io.read("s/log"))
-    if is_checkpointed { checkpoint_now() }
+    if is_checkpointed { checkpoint() }
   }
 
   sizes = PageFile.all.map(file => io.read("s/{file.name}").size)
   io.save("s/log", logs[chosen % logs.size])
-  checkpoint_now() catch Fault.damaged(_) {}
+  checkpoint() catch Fault.damaged(_) {}
   for file in PageFile.all { expect io.read("s/{file.name}").size >= sizes[Int(file)] }
 }
 
@@ -154,7 +150,7 @@ test "a store that has no receipt is read, and gets one from its next commit" {
 test "a page that's changed, misplaced or cut off is reported" {
   create("s", 512)
   fill(2, "same")
-  checkpoint_now()
+  checkpoint()
   good = io.read("s/rows")
   for index in 0..good.size {
     var changed = copy good
@@ -172,7 +168,7 @@ test "a good page from another file is reported" {
   var pager = open("s", :writing)
   for file in PageFile.all { pager.write(Address { file, number: 1 }, file.name.bytes) }
   expect pager.commit() is none
-  checkpoint_now()
+  checkpoint()
   io.save("s/rows", io.read("s/{each("directory", "space")}"))
   expect bodies() fails Fault.damaged("page 1 of rows has a wrong checksum")
 }
@@ -180,7 +176,7 @@ test "a good page from another file is reported" {
 test "a power cut during a commit or a checkpoint leaves all of the commit or none" {
   create("s", 512)
   fill(2, "old")
-  checkpoint_now()
+  checkpoint()
   fill(3, "old")
 
   Disk.power_loss_after = each(0..25)
@@ -188,7 +184,7 @@ test "a power cut during a commit or a checkpoint leaves all of the commit or no
   {
     fill(12, "new")
     is_acknowledged = true
-    checkpoint_now()
+    checkpoint()
   } catch _ {}
 
   Disk.restart(each(0..10))
@@ -205,13 +201,13 @@ test "work after a failed write or sync survives a power cut" {
   Disk.failing_changes = [each(0..40)]
   {
     fill(20, "x".repeat(500))
-    checkpoint_now()
+    checkpoint()
   } catch _ {}
 
   Disk.failing_changes = []
 
   fill(1, "next")
-  if each(true, false) { checkpoint_now() }
+  if each(true, false) { checkpoint() }
   found = bodies()
   Disk.restart(each(0..4))
   expect bodies() == found
@@ -220,7 +216,7 @@ test "work after a failed write or sync survives a power cut" {
 test "a power cut while recovering from a failed sync leaves all of the commit or none" {
   create("s", 512)
   fill(2, "old")
-  checkpoint_now()
+  checkpoint()
 
   // The record reads back, though it never reached the disk.
   Disk.syncs_before_failure = 1
@@ -228,7 +224,7 @@ test "a power cut while recovering from a failed sync leaves all of the commit o
   Disk.syncs_before_failure = none
 
   Disk.power_loss_after = each(0..20)
-  checkpoint_now() catch _ {}
+  checkpoint() catch _ {}
   Disk.restart(each(0..10))
   expect bodies() == ["old", "old"] or bodies() == ["new", "new"]
 }
@@ -265,7 +261,7 @@ test "a new store has all of its first pages or isn't one, through a failure and
   }
 
   expect bodies() == List.filled(12, body)
-  checkpoint_now()
+  checkpoint()
   expect bodies() == List.filled(12, body)
 }
 
@@ -339,7 +335,7 @@ test "a store's file can be a link to a place inside its folder" {
   file_details.make_symlink_below(io.Folder.open_to_edit("s"), name, "fast/{name}")
 
   fill(3, "next")
-  checkpoint_now()
+  checkpoint()
   expect bodies() == ["next", "next", "next"] and remaining() == (bodies(), false)
   expect io.is_same_file("s/{name}", "s/fast/{name}")
 }
@@ -374,7 +370,7 @@ fn remaining() -> (List<Text>, Bool) {
 test "the remains have each page that's intact, or that's in the log" {
   create("s", 512)
   fill(4, "old")
-  checkpoint_now()
+  checkpoint()
   fill(1, "new")
   expect remaining() == (["new", "old", "old", "old"], false)
 
@@ -394,7 +390,7 @@ test "the remains have each page that's intact, or that's in the log" {
 test "a read that the disk fails only costs the remains that page, or the rest of the log" {
   create("s", 512)
   fill(3, "old")
-  checkpoint_now()
+  checkpoint()
   fill(1, "new")
   long = "x".repeat(500)
   fill(1, long)

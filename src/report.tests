@@ -1,5 +1,6 @@
 import system { Disk, FakeDisk }
 import ./samples { kitchen }
+import ./stores { commit_and_checkpoint }
 
 with Fs, Disk, FileInfo, FileControl = FakeDisk.new()
 
@@ -10,11 +11,7 @@ fn make_showroom() {
   var writer = store.open("s", :writing)
   for id in 1..130 { _ = writer.save(ProjectId(id), kitchen([])) }
   _ = writer.save(130, kitchen([10, 10, 10]))
-  expect writer.commit() is none
-
-  var tidier = pager.open("s", :writing)
-  tidier.checkpoint()
-  _ = take tidier
+  commit_and_checkpoint(writer)
 
   writer = store.open("s", :writing)
   var edited = kitchen([10, 10, 10])

@@ -4,20 +4,15 @@ import system { FakeDisk }
 import ./old_copies
 import ./report
 import ./samples { kitchen }
+import ./stores { Count, commit_and_checkpoint, save_or_remove }
 
 with Fs, Disk, FileInfo, FileControl = FakeDisk.new()
 
 // Saves or removes each of these projects, and empties the log.
 fn change(changes: [(Int, Project?)]) {
   var opened = store.open("s", :writing)
-  for (number, slot) in changes {
-    id = ProjectId(number)
-    if slot is some(kept) { _ = opened.save(id, kept) } else { opened.remove(id) }
-  }
-
-  expect opened.commit() is none
-  var tidier = pager.open("s", :writing)
-  tidier.checkpoint()
+  for (number, slot) in changes { _ = save_or_remove(edit opened, ProjectId(number), slot) }
+  commit_and_checkpoint(opened)
 }
 
 fn make_store(projects: [Project?]) {
@@ -30,8 +25,6 @@ fn spoil(name: Str, number: Int) {
 }
 
 fn rescued() -> Rescue { rescue(pager.read_remains("s")) }
-
-type Count = Int where 0 <= it <= 24
 
 test "whichever pages are damaged, each project is rescued whole or its loss is said" (
   early: [(Bool, Count, Count); 4],

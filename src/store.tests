@@ -3,6 +3,7 @@ import ./audit
 import ./project { Note }
 import ./redo { PageFile, PageSize }
 import ./samples { kitchen }
+import ./stores { Count, Slot, Step, commit_and_checkpoint, save_or_remove }
 
 with Fs, Disk, FileInfo, FileControl = FakeDisk.new()
 
@@ -52,47 +53,26 @@ test "a project that fills a page exactly stays on one, and a byte more divides 
   var writer = open("s", :writing)
   _ = writer.save(1, full)
   _ = writer.save(2, larger)
-  expect writer.commit() is none
-  var tidier = pager.open("s", :writing)
-  tidier.checkpoint()
-  _ = take tidier
+  commit_and_checkpoint(writer)
 
   var reader = open("s", :reading)
   expect reader.pages_of(1) == [1] and reader.pages_of(2) == [2, 3]
   expect reader.fetch(1) == full and reader.fetch(2) == larger
 }
 
-type Slot = Int where 0 <= it <= 5
-type Count = Int where 0 <= it <= 24
-type Step = save(Slot, List<Count>) | save_small(Slot, Count) | remove(Slot) | reopen
-
 test "whatever moves, every project reads back from the pages that it should" (steps: List<Step>) {
   var store = new_store(), model = List<Project?>()
   for step in steps {
-    change: (Slot, Project?) = match step {
-      :save(slot, counts) => (slot, some(kitchen(counts.first_items(4))))
-      :save_small(slot, count) => (slot, some(kitchen([count / 2])))
-      :remove(slot) => (slot, none)
-      :reopen => {
-        expect store.commit() is none
-        store = open("s", :writing)
-        continue
-      }
+    var places = List.filled_by(model.size, at => store.pages_of(ProjectId(at + 1)))
+    id = step.take_in(edit model) else {
+      expect store.commit() is none
+      store = open("s", :writing)
+      continue
     }
 
-    (wanted, project) = change
-    index = min(wanted, model.size)
-    id = ProjectId(index + 1)
-    var places = List.filled_by(model.size, at => store.pages_of(ProjectId(at + 1)))
-    model.grow_to(index + 1, none)
-    model[index] = project
-    if project is some(saved) {
-      for move in store.save(id, saved) {
-        expect places[move.project - 1] == move.from
-        places[move.project - 1] = move.to
-      }
-    } else {
-      store.remove(id)
+    for move in save_or_remove(edit store, id, model[id - 1]) {
+      expect places[move.project - 1] == move.from
+      places[move.project - 1] = move.to
     }
 
     var segment_count = 0
@@ -134,9 +114,7 @@ fn change_and_checkpoint(changes: [(Slot, List<Count>)]) {
     }
   }
 
-  expect store.commit() is none
-  var tidier = pager.open("s", :writing)
-  tidier.checkpoint()
+  commit_and_checkpoint(store)
 }
 
 test "whichever page is an old copy, the store works or reports damage, and never crashes" (
@@ -224,8 +202,7 @@ test "a damaged page of rows stops no save of a project that's elsewhere, and is
   })
 
   expect writer.findings.passed_over.pages.size == named
-  expect writer.commit() is none
-  change_and_checkpoint([])
+  commit_and_checkpoint(writer)
 
   // Nothing was written on those pages, so putting them back makes the whole store sound.
   reader = open("s", :reading)
@@ -292,8 +269,8 @@ fn make_wide_store() {
     _ = writer.save(ProjectId(id), kitchen([if id is 1 | 127 { 2 } else { 16 }]))
   }
 
-  expect writer.pages_of(127) == [1] and writer.commit() is none
-  change_and_checkpoint([])
+  expect writer.pages_of(127) == [1]
+  commit_and_checkpoint(writer)
 }
 
 test "a page is checked against just the pages of the directory and the space map that cover it" {
@@ -325,8 +302,7 @@ test "a page of the space map that's too short doesn't get healthy pages passed 
       _ = writer.save(ProjectId(id), kitchen([if id == 140 { 2 } else { 17 }]))
     }
 
-    expect writer.commit() is none
-    change_and_checkpoint([])
+    commit_and_checkpoint(writer)
   }
 
   io.open_to_write("s/space").write_at(0, earlier)
