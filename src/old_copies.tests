@@ -1,6 +1,7 @@
 // Makes stores in which the disk has lost some writes, and says plainly what their pages show.
 import io
 import random { Rng }
+import ./harms { put_back }
 import ./page { Page, ProjectId, Segment }
 import ./page_list
 import ./pager
@@ -39,10 +40,8 @@ pub fn make_store(edit rng: Rng) {
   earlier = PageFile.all.map(file => io.read("s/{file.name}"))
   change(edit rng, 1 + rng.below(4))
   for index, file in PageFile.all {
-    for at in 0..earlier[index].size by 512 {
-      if rng.below(3) == 0 {
-        io.open_to_write("s/{file.name}").write_at(at, earlier[index][at..at + 512])
-      }
+    for number in 1..=earlier[index].size / 512 {
+      if rng.below(3) == 0 { put_back(file.name, earlier[index], [number]) }
     }
   }
 }

@@ -2,6 +2,7 @@ import file_details
 import sim
 import system { FakeDisk }
 import tasks
+import ./harms { spoil }
 import ./stores { checkpoint }
 
 with Fs, Disk, FileInfo, FileControl = FakeDisk.new()
@@ -374,9 +375,8 @@ test "the remains have each page that's intact, or that's in the log" {
   fill(1, "new")
   expect remaining() == (["new", "old", "old", "old"], false)
 
-  var stored = io.read("s/rows")
-  for index in [30, 512 + 30] { stored[index] ^= 1 }
-  io.save("s/rows", stored[..2000])
+  for number in [1, 2] { spoil("rows", number, :flip_bit) }
+  io.save("s/rows", io.read("s/rows")[..2000])
   expect remaining() == (["new", "?", "old", "?"], false)
 
   for name in ["rows", "directory", "space", "receipt"] {

@@ -1,6 +1,7 @@
 import io
 import random
 import system { FakeDisk }
+import ./harms { put_back, spoil }
 import ./old_copies
 import ./report
 import ./samples { kitchen }
@@ -18,10 +19,6 @@ fn change(changes: [(Int, Project?)]) {
 fn make_store(projects: [Project?]) {
   pager.create("s", 512)
   change(List.filled_by(projects.size, at => (at + 1, projects[at])))
-}
-
-fn spoil(name: Str, number: Int) {
-  io.open_to_write("s/{name}").write_at((number - 1) * 512, "spoiled")
 }
 
 fn rescued() -> Rescue { rescue(pager.read_remains("s")) }
@@ -68,19 +65,11 @@ test "whichever pages are damaged, each project is rescued whole or its loss is 
   expect rescued() == expected
 }
 
-// Puts these pages of rows back as they were in `earlier`.
-fn put_back(earlier: [u8], numbers: [Int]) {
-  for number in numbers {
-    at = (number - 1) * 512
-    io.open_to_write("s/rows").write_at(at, earlier[at..at + 512])
-  }
-}
-
 test "a project that's on two pages is only rescued if the directory says which is right" {
   make_store([kitchen([1]), kitchen([8])])
   earlier = io.read("s/rows")
   change([(2, kitchen([16]))])
-  put_back(earlier, [1])
+  put_back("rows", earlier, [1])
 
   // Page 1 has both old projects, and page 2 has the new project 2.
   expect rescued()
@@ -94,7 +83,7 @@ test "a project that has a part left over isn't rescued without the directory" {
   make_store([kitchen([10, 10])])
   earlier = io.read("s/rows")
   change([(1, kitchen([10, 10, 10]))])
-  put_back(earlier, [1, 2])
+  put_back("rows", earlier, [1, 2])
   spoil("directory", 1)
   expect rescued() == Rescue { projects: List.filled(126, none), losses: Losses { projects: [1] } }
 }
@@ -105,7 +94,7 @@ test "a project that has a cabinet in two places is lost" {
   earlier = io.read("s/rows")
   moved.move_cabinet(1, 2, none)
   change([(1, moved)])
-  put_back(earlier, [1])
+  put_back("rows", earlier, [1])
   if each(true, false) { spoil("directory", 1) }
   expect rescued().projects[0] is none and rescued().losses == Losses { projects: [1] }
 }
@@ -125,7 +114,7 @@ test "a page of the directory that's too short doesn't renumber the projects aft
   make_store([kitchen([1])])
   earlier = io.read("s/directory")
   change(List.filled_by(125, at => (at + 2, none)) + [(127, kitchen([2]))])
-  io.open_to_write("s/directory").write_at(0, earlier)
+  put_back("directory", earlier, [1])
   found = rescued()
   expect found.projects.size == 127 and found.projects[126] == kitchen([2])
   expect found.losses == Losses {}

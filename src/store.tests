@@ -1,5 +1,6 @@
 import system { FakeDisk }
 import ./audit
+import ./harms { Harm, put_back, spoil }
 import ./project { Note }
 import ./redo { PageFile, PageSize }
 import ./samples { kitchen }
@@ -126,36 +127,15 @@ test "whichever page is an old copy, the store works or reports damage, and neve
 ) {
   pager.create("s", 512)
   change_and_checkpoint([(Slot(0), [Count(1)])] + earlier)
-  path: Path = "s/{file.name}"
-  old_pages = io.read(path)
+  old_pages = io.read("s/{file.name}")
   change_and_checkpoint(between)
 
-  at = page_index * 512 % old_pages.size
-  io.open_to_write(path).write_at(at, old_pages[at..at + 512])
+  put_back(file.name, old_pages, [page_index % (old_pages.size / 512) + 1])
   {
     change_and_checkpoint(later)
     var reader = open("s", :reading)
     _ = audit.check(edit reader)
   } catch Fault.damaged(_) {}
-}
-
-type Harm = flip_bit | zero | cut_off
-
-// Returns the pages of rows that it damaged.
-fn damage(harm: Harm, number: PageNumber) -> List<PageNumber> {
-  var stored = io.read("s/rows"), last = number
-  at = (Int(number) - 1) * 512
-  match harm {
-    :flip_bit => stored[at + 30] ^= 1
-    :zero => stored[at..at + 512].fill(0)
-    :cut_off => {
-      last = PageNumber(stored.size / 512)
-      stored.truncate(at + 1)
-    }
-  }
-
-  io.save("s/rows", stored)
-  List.filled_by(Int(last) - number + 1, after => PageNumber(number + after))
 }
 
 test "a damaged page of rows stops no save of a project that's elsewhere, and is given no rows" (
@@ -177,7 +157,11 @@ test "a damaged page of rows stops no save of a project that's elsewhere, and is
 
   _ = take reader
   intact = io.read("s/rows")
-  damaged = damage(harm, PageNumber(page_index % (intact.size / 512) + 1))
+  page_count = intact.size / 512
+  first = page_index % page_count + 1
+  spoil("rows", first, harm)
+  damaged =
+    List.filled_by(if harm is :cut_off { page_count - first + 1 } else { 1 }, at => first + at)
 
   var writer = open("s", :writing)
   for (slot, counts) in later {
@@ -207,10 +191,7 @@ test "a damaged page of rows stops no save of a project that's elsewhere, and is
   // Nothing was written on those pages, so putting them back makes the whole store sound.
   reader = open("s", :reading)
   expect audit.check(edit reader) fails Fault.damaged(_)
-  for number in damaged {
-    at = (Int(number) - 1) * 512
-    io.open_to_write("s/rows").write_at(at, intact[at..at + 512])
-  }
+  put_back("rows", intact, damaged)
 
   expect audit.check(edit reader).projects == model.count(kept => kept is not none)
   for at, expected in model { expect reader.fetch(ProjectId(at + 1)) == expected }
@@ -283,12 +264,12 @@ test "a page is checked against just the pages of the directory and the space ma
 
 test "a page that can't be read contradicts nothing" {
   make_wide_store()
-  io.open_to_write("s/directory").write_at(0, "spoiled")
+  spoil("directory", 1)
   var store = open("s", :writing)
   _ = store.save(127, kitchen([3]))
   expect store.fetch(127) == kitchen([3])
 
-  io.open_to_write("s/space").write_at(512, "spoiled")
+  spoil("space", 2)
   expect store.fetch(140, :to_edit) == kitchen([16])
 }
 
@@ -305,7 +286,7 @@ test "a page of the space map that's too short doesn't get healthy pages passed 
     commit_and_checkpoint(writer)
   }
 
-  io.open_to_write("s/space").write_at(0, earlier)
+  put_back("space", earlier, [1])
   var store = open("s", :writing)
   expect audit.check(edit store) fails Fault.damaged("the space map has the wrong number of pages")
   _ = store.save(141, kitchen([]))

@@ -16,9 +16,7 @@ test "after a checkpoint, pages come from their files, and damage there is repor
     expect quotes("checkpoint") == "the log is empty\n"
     expect quotes("fetch 1").ends_with("read 2 pages: directory 1, rows 1 (0 from the log)\n")
 
-    var stored = stored_bytes("rows")
-    stored[30] ^= 1
-    write_file("s/rows", stored)
+    flip_bit("rows", 1)
     for command in ["fetch 1", "check", "design add 1 Ash"] {
       expect run_command("s {command}") == damaged("page 1 of rows has a wrong checksum")
     }

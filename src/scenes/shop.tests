@@ -2,6 +2,7 @@
 // store in the folder "s".
 import io
 import server/scenarios { CommandResult, read_file_bytes, run_command, write_file }
+import ../harms { Harm }
 import ../main
 
 // Runs a command that has to succeed, and returns what it printed.
@@ -43,9 +44,7 @@ pub fn stored_files() -> List<(Text, List<u8>)> {
 
 // Flips a bit in one page of a file. Doing it again mends the page.
 pub fn flip_bit(name: Str, number: Int) {
-  var stored = stored_bytes(name)
-  stored[(number - 1) * 512 + 30] ^= 1
-  write_file("s/{name}", stored)
+  write_file("s/{name}", Harm.flip_bit.done_to(stored_bytes(name), number))
 }
 
 pub fn with_no_store(scene: fn()) { scenarios.run(main.main, autostart: false, scene) }
