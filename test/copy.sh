@@ -1,15 +1,10 @@
 #!/bin/sh
 # Copies a real store while it's being edited, and kills copies partway through.
 set -eu
+. "$(dirname "$0")/fill.sh"
 
 "$PROGRAM" shop init --page-size 512 > /dev/null
-awk 'BEGIN {
-  for (p = 1; p <= 1000; p++) {
-    print "project add Round0"
-    print "design add last Oak"
-    for (c = 1; c <= 6; c++) print "cabinet add last last B" c " 1"
-  }
-}' | "$PROGRAM" shop batch > /dev/null
+fill 1000 6 1 Round0
 
 # Each round renames every project, and so ends with a checkpoint.
 (

@@ -1,15 +1,10 @@
 #!/bin/sh
 # Kills the real program partway through batches that relocate every project.
 set -eu
+. "$(dirname "$0")/fill.sh"
 
 "$PROGRAM" shop init --page-size 512 > /dev/null
-awk 'BEGIN {
-  for (p = 1; p <= 300; p++) {
-    print "project add Customer" p
-    print "design add last Oak"
-    for (c = 1; c <= 6; c++) print "cabinet add last last B" c " 1"
-  }
-}' | "$PROGRAM" shop batch > /dev/null
+fill 300 6 1
 
 awk 'BEGIN { for (p = 1; p <= 300; p++) print "design duplicate " p " 1 Gloss" }' > grow
 designs=300

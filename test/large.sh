@@ -1,15 +1,10 @@
 #!/bin/sh
 # Loads many projects, makes each of them grow, builds one very large project, and reprices them.
 set -eu
+. "$(dirname "$0")/fill.sh"
 
 "$PROGRAM" shop init > /dev/null
-awk 'BEGIN {
-  for (p = 1; p <= 10000; p++) {
-    print "project add Customer" p
-    print "design add last Oak"
-    for (c = 1; c <= 10; c++) print "cabinet add last last B" c " 189.50"
-  }
-}' | "$PROGRAM" shop batch > /dev/null
+fill 10000 10 189.50
 
 # Every project about doubles, so many have to move, and yet each still takes one page of rows.
 awk 'BEGIN { for (p = 1; p <= 10000; p++) print "design duplicate " p " 1 Gloss" }' |

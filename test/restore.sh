@@ -1,6 +1,7 @@
 #!/bin/sh
 # Restores a backup while a long batch is running on a real store, and another edit is waiting.
 set -eu
+. "$(dirname "$0")/fill.sh"
 
 if ! test -d /proc/self/fd; then
   echo "it needs /proc, to see that an edit has begun" > "$SKIP_FILE"
@@ -8,13 +9,7 @@ if ! test -d /proc/self/fd; then
 fi
 
 "$PROGRAM" shop init > /dev/null
-awk 'BEGIN {
-  for (p = 1; p <= 300; p++) {
-    print "project add Customer" p
-    print "design add last Oak"
-    for (c = 1; c <= 40; c++) print "cabinet add last last B" c " 1"
-  }
-}' | "$PROGRAM" shop batch > /dev/null
+fill 300 40 1
 "$PROGRAM" shop copy monday > /dev/null
 
 # Waits until that process has the store open, unless it has ended.
