@@ -1,7 +1,8 @@
 // Reads edits from a text that has one on each line, written as on the command line.
 import cli
 import shlex
-import ./edits { Edit, Session }
+import ./edits { Session }
+import ./grammar { Edit }
 import ./project { Refusal }
 
 pub data Request { line: Int, change: Edit }

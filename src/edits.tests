@@ -1,7 +1,9 @@
+import cli
 import random
 import system { FakeDisk }
 import ./audit
 import ./old_copies { draw_note, survey }
+import ./project { Note, Quantity }
 
 with Fs, Disk, FileInfo, FileControl = FakeDisk.new()
 

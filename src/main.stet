@@ -8,7 +8,8 @@ import system
 import ./audit
 import ./batch
 import ./copying
-import ./edits { CabinetEdit, DesignEdit, Edit, ProjectEdit, Ref }
+import ./edits
+import ./grammar { CabinetEdit, DesignEdit, Edit, ProjectEdit, Ref }
 import ./page { ProjectId }
 import ./pager
 import ./project { Refusal }
