@@ -1,9 +1,10 @@
 // Reads edits from a text that has one on each line, written as on the command line.
 import cli
 import shlex
-import ./edits { Session }
+import ./edits
 import ./grammar { Edit }
 import ./project { Refusal }
+import ./session { Session }
 
 pub data Request { line: Int, change: Edit }
 
@@ -45,7 +46,7 @@ pub fn parse(input: [u8]) -> List<Request> {
 pub fn apply(edit session: Session, requests: [Request]) -> Text {
   var output = ""
   for request in requests {
-    done = session.apply(request.change) catch Refusal(why) {
+    done = edits.apply(edit session, request.change) catch Refusal(why) {
       fail Problem.refused(request.line, why)
     }
 

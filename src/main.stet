@@ -16,6 +16,7 @@ import ./project { Refusal }
 import ./redo { PageSize }
 import ./report
 import ./salvage
+import ./session { Session }
 import ./store
 
 // Keeps each kitchen project's customer, designs and cabinets together on the same few pages.
@@ -140,8 +141,8 @@ fn salvage_store(original: Path, folder: Path, options: CopyOptions) -> Text {
   unprinted + report.copied(totals)
 }
 
-fn finish(take session: edits.Session, take output: Text) -> Text {
-  committed = session.commit()
+fn finish(take turn: Session, take output: Text) -> Text {
+  committed = turn.commit()
   for move in committed.moves { output.add(report.move(move)) }
   for damage in committed.passed_over.pages {
     io.print_error("quotes: the edit is saved, but passed over a page because {damage.message()}")
@@ -159,14 +160,14 @@ fn finish(take session: edits.Session, take output: Text) -> Text {
 }
 
 fn edit_once(folder: Path, request: Edit) -> Text {
-  var session = edits.begin(pager.find(folder))
-  done = session.apply(request)
-  finish(session, "{done}\n")
+  var turn = session.begin(pager.find(folder))
+  done = edits.apply(edit turn, request)
+  finish(turn, "{done}\n")
 }
 
 fn edit_batch(folder: Path) -> Text {
   // Input that stops within a line never reaches the store.
-  claim before edits.begin(_) {
+  claim before session.begin(_) {
     last io.read_stdin returned input and (input.is_empty() or input.last() == '\n')
   }
 
@@ -174,9 +175,9 @@ fn edit_batch(folder: Path) -> Text {
   // What's wrong with the input is reported ahead of anything else.
   found: pager.Home? = some(pager.find(folder)) catch _ { none }
   requests = batch.parse(io.read_stdin())
-  var session = edits.begin(found else pager.find(folder))
-  done = batch.apply(edit session, requests)
-  finish(session, done)
+  var turn = session.begin(found else pager.find(folder))
+  done = batch.apply(edit turn, requests)
+  finish(turn, done)
 }
 
 fn run(folder: Path, command: Command) -> Text {

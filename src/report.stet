@@ -1,11 +1,11 @@
 // The words that the commands print.
 import ./audit { Totals }
-import ./edits { Repriced }
 import ./page { Page, PageNumber, ProjectId }
 import ./pager { Pager }
 import ./project { Project }
 import ./redo { PageFile }
 import ./salvage { Losses }
+import ./session { Repriced }
 import ./store { Move }
 
 // Writes page numbers in their order, with runs shortened, as in 2-4,9.
