@@ -144,8 +144,12 @@ pub fn entries_in(bodies: [List<u8>?], space: Space) -> List<Entry> {
   var found = List<Entry>()
   for done, body in bodies {
     found.grow_to(done * per_page(space), :missing)
-    for at in 0..(body?.size else space) / entry_size {
-      found.push(entry_at(body, at * entry_size))
+    if body is some(readable) {
+      for at in 0..readable.size / entry_size {
+        found.push(:known(readable.load_le32(at * entry_size)))
+      }
+    } else {
+      found.grow_by(per_page(space), :unreadable)
     }
   }
 

@@ -293,7 +293,7 @@ pub fn damaged_page(address: Address, problem: Str) -> Fault {
   :damaged("page {address.number} of {address.file.name} {problem}")
 }
 
-fn read_from_file(file: io.File, address: Address, page_size: PageSize) -> List<u8> {
+inline fn read_from_file(file: io.File, address: Address, page_size: PageSize) -> List<u8> {
   stored = file.read_exact(offset_of(address, page_size), page_size)
     else fail damaged_page(address, "is missing")
   body = from_disk(address, stored) else fail damaged_page(address, "has a wrong checksum")

@@ -228,7 +228,7 @@ spec fn are_placed(pages: Snapshot, id: ProjectId, found: [Placed], chain: [Page
 }
 
 // Returns the project's first page, or none if the directory has no such project.
-fn Store.look_up(edit self, id: ProjectId) -> PageNumber? {
+inline fn Store.look_up(edit self, id: ProjectId) -> PageNumber? {
   claim @has_only_read(old self)
   claim if @pages.is_steady { succeeds and result == first_page((old self).now(), id) }
 
@@ -309,7 +309,12 @@ pub fn Store.fetch(edit self, id: ProjectId, purpose: Purpose = :to_show) -> Pro
 }
 
 // The part of a fetch that's about the pages of rows, and that fails if those are damaged.
-fn Store.fetch_from(edit self, id: ProjectId, first: PageNumber?, purpose: Purpose) -> Project? {
+inline fn Store.fetch_from(
+  edit self,
+  id: ProjectId,
+  first: PageNumber?,
+  purpose: Purpose,
+) -> Project? {
   spec before = (old self).now()
   claim @has_only_read(old self)
   claim if succeeds and result is some(found) { found.is_well_numbered() }
