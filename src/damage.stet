@@ -58,6 +58,8 @@ fn Store.contradiction(edit self, number: PageNumber, contents: Page) -> Text? {
       and (result is none) == (is_confirmed(before, number) and not contents.is_wrongly_shared())
   }
 
+  proof if is_read_as(before, number, contents) { confirms(before, number, contents) }
+
   contradiction(number, contents, @pages.space(), (file, indexes, value) => {
     page_list.denies(edit @pages, file, indexes, value)
   })

@@ -113,8 +113,9 @@ fn Home.read_log(self, access: Access) -> (List<u8>, redo.Contents) {
   (log, contents)
 }
 
-// Returns one for each PageFile.
 fn Home.open_page_files(self, access: Access) -> List<io.File> {
+  claim if succeeds { result.size == PageFile.all.size }
+
   var files = List<io.File>()
   for file in PageFile.all {
     path = @path(file.name)

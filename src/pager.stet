@@ -212,6 +212,8 @@ fn resume(
   take files: List<io.File>,
   take log: redo.Contents,
 ) -> Pager {
+  proved require files.size == 3
+
   redo.Contents { header, images, end, .. } = take log
   Replayed { page_counts, logged } = replay(header, images)
   for file in PageFile.all {

@@ -327,8 +327,13 @@ inline fn Store.fetch_from(
   proof if is_sound(before) { lives_on_its_chain(before, id) }
 
   segments = @segments_from(id, first)
+  spec checking = self
   if purpose is :to_edit {
-    for placed in segments { @check_page(placed.page) }
+    for placed in segments {
+      invariant @has_only_read(checking)
+
+      @check_page(placed.page)
+    }
   }
 
   put_together(id, segments)

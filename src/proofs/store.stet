@@ -35,6 +35,14 @@ proof fn is_healthy_page(pages: Snapshot, number: PageNumber, contents: Page) {
   prove shares_only_whole(pages)
 }
 
+// What `contradiction` asks of the two lists is just what it takes to confirm a page.
+proof fn confirms(pages: Snapshot, number: PageNumber, contents: Page) {
+  require is_read_as(pages, number, contents)
+  claim is_confirmed(pages, number)
+    == (page_list.entry(pages, :space, number) == contents.room(pages.space)
+      and every id in contents.first_parts() { page_list.entry(pages, :directory, id) == number })
+}
+
 spec fn is_untouched(after: Snapshot, before: Snapshot, id: ProjectId) -> Bool {
   first_page(after, id) == first_page(before, id) and every number: PageNumber {
     segment_on(after, number, id) == segment_on(before, number, id)
